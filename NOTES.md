@@ -1,0 +1,25 @@
+# Notes
+
+## Open questions about the spec
+SPEC.md is a brief, so these were decided without the owner.
+
+- **When does one night end and the next begin?** A parcel has a time and no date, so a night runs
+  from 12:00 to 11:59. A parcel at 23:50 is in time for a flight that closes at 01:30. One at 12:00
+  counts toward the coming night, when every flight is open again.
+- **Is a flight open in the minute that it closes?** No. The last parcel for 01:30 arrives at 01:29.
+- **Where does a parcel go when its fallbacks have closed too?** Down the hold chute, to wait for
+  the next night. Hand sorting is kept for what can't be read.
+- **Which rule wins when two cover a code?** The one that lies inside the other, wherever it stands
+  in the table. A table is refused if two rules overlap in any other way, or if a code has no rule.
+- **What do the codes look like?** Two digits or capital letters, then three digits, as in 04123 or
+  4A123. Small letters are malformed.
+- **What does the older routine do?** None was given, so legacy/ holds one that was written for this
+  project, with the two faults that the spec names. They are kept on purpose.
+
+## Rules that must always hold
+1. Every valid code gets exactly one chute, for each service and at every time of night.
+2. A parcel with a malformed code goes to hand sorting, and no readable parcel with a valid one does.
+3. A parcel is never sent to a flight that has closed.
+4. A parcel isn't held, or sent to a fallback, while an earlier choice of its rule is still open.
+5. The reported ranges contain all the changed codes and no others.
+6. What the report says about a range is true of every code in it, at every minute that it names.
