@@ -1,0 +1,3 @@
+# chutes
+
+Sends a hub's parcels down sorting chutes, by postal code, service and arrival time.

@@ -1,0 +1,46 @@
+import cli
+import io
+import printf
+import ./old_routine
+import ./parcels { Chute, Parcel }
+
+// Sends parcels down sorting chutes, by postal code, service and arrival time. Each parcel is a
+// line such as 04123,express,23:10.
+type Command =
+  | legacy(Parcels)  // sort parcels by the older C routine
+
+// Parcels come from standard input if there's no file.
+data Parcels { file: cli.File? }
+
+Command is cli.Cli
+Parcels is cli.Cli { file as "PARCELS" }
+
+// Prints each parcel with its chute, as it arrives. A line that can't be read doesn't stop the
+// belt. That parcel goes to hand sorting, and the exit code is 1.
+fn sort_parcels(source: Parcels, choose: fn(Parcel) -> Chute) -> u8 {
+  var line_number = 0, exit_code: u8 = 0
+  io.reader_or_stdin(source.file?.path()).each_line(line => {
+    line_number += 1
+    if line.trim().is_empty() { return }
+
+    chute = choose(Parcel.parse(line)) catch problem {
+      exit_code = io.report(1, "chutes: line {line_number}: {problem.message}")
+      :hand
+    }
+
+    Console.print("{printf.replace_control_chars(line.utf8_lossy())} -> {chute}")
+  })
+
+  exit_code
+}
+
+fn run(command: Command) -> u8 {
+  match command {
+    :legacy(source) => sort_parcels(source, parcel => old_routine.chute(parcel))
+  }
+}
+
+fn main() -> u8 {
+  command = cli.read<Command>("chutes") catch e { return cli.report(e) }
+  run(command) catch e { io.report(2, "chutes: {e}") }
+}

@@ -1,0 +1,42 @@
+// Times of night. The hub works through midnight, so times are counted from noon, and compare in
+// the order in which they happen.
+import time
+
+pub const length = 24 * 60
+const noon = 12 * 60
+
+// Minutes since noon.
+pub type Minute = Int where 0 <= it < length
+
+pub fn from_clock(hour: Int, minute: Int) -> Minute? {
+  if not (0 <= hour < 24 and 0 <= minute < 60) { return none }
+  (hour * 60 + minute + noon) % length
+}
+
+// Returns the hour and the minute that a 24-hour clock shows.
+pub fn to_clock(minute: Minute) -> (Int, Int) {
+  claim from_clock(result.0, result.1) == minute
+
+  since_midnight = (minute + noon) % length
+  (since_midnight / 60, since_midnight % 60)
+}
+
+// The evening comes before the morning, and within each of them the clock's order holds.
+pub proof fn runs_through_midnight(a: Minute, b: Minute) {
+  spec is_a_evening = to_clock(a).0 >= 12
+  spec is_b_evening = to_clock(b).0 >= 12
+  claim (a < b)
+    == if is_a_evening == is_b_evening { to_clock(a) < to_clock(b) } else { is_a_evening }
+}
+
+// Reads HH:MM.
+pub fn parse(text: [u8]) -> Minute? {
+  if text.size != "HH:MM".size { return none }
+  clock = try time.TimeOfDay.parse(text)
+  from_clock(clock.hour, clock.minute)
+}
+
+pub fn text(minute: Minute) -> Text {
+  (hour, past) = to_clock(minute)
+  "{hour.zero_pad(2)}:{past.zero_pad(2)}"
+}

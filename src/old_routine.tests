@@ -1,0 +1,34 @@
+fn sort(line: Str) -> Text { "{chute(Parcel.parse(line))}" }
+
+test "it sorts by the first two digits" {
+  expect sort("29999,standard,22:00") == "chute 1"
+  expect sort("30000,standard,22:00") == "chute 2"
+  expect sort("69999,standard,22:00") == "chute 3"
+  expect sort("96699,standard,22:00") == "chute 4"
+  expect sort("96700,standard,22:00") == "chute 5"
+}
+
+test "it falls back as flights close" {
+  expect sort("96700,express,23:29") == "chute 5"
+  expect sort("96700,express,23:30") == "chute 4"
+  expect sort("96700,express,00:45") == "chute 6"
+  expect sort("96700,express,03:30") == "hold"
+  expect sort("96700,standard,00:45") == "hold"
+  expect sort("96700,economy,23:30") == "hold"
+}
+
+test "it loses leading zeros" {
+  expect sort("04123,standard,22:00") == sort("41230,standard,22:00")
+  expect sort("00000,standard,22:00") == "hand"
+}
+
+test "it stops at a letter" {
+  expect sort("7A123,standard,22:00") == sort("00007,standard,22:00")
+  expect sort("QA123,standard,22:00") == "hand"
+}
+
+test "it lets malformed codes fly" {
+  expect sort("41,standard,22:00") == "chute 2"
+  expect sort("41\x0023,standard,22:00") == "chute 2"
+  expect sort("99999999999999999999999,standard,22:00") == "hand"
+}

@@ -1,0 +1,39 @@
+// What the scanner reads from a parcel, and where a parcel can go.
+import ./night { Minute }
+
+pub type Service = express | standard | economy
+
+pub type ChuteNumber = Int where it >= 1
+
+pub type Chute =
+  | aircraft(ChuteNumber)
+  | hold  // to wait for the next night
+  | hand  // to be sorted by a person
+
+pub Chute is Shown {
+  fn text(self) -> Text {
+    match self {
+      :aircraft(number) => "chute {number}"
+      :hold => "hold"
+      :hand => "hand"
+    }
+  }
+}
+
+// The code is just as it was scanned, so it may be malformed.
+pub data Parcel { code: [u8], service: Service, arrival: Minute }
+
+pub table Unreadable | message: LogLine {
+  fields             | "expected CODE,SERVICE,HH:MM"
+  service            | "the service isn't express, standard or economy"
+  arrival            | "the arrival time isn't HH:MM"
+}
+
+// Reads CODE,SERVICE,HH:MM. It starts from the right, since a garbled code may have a comma in it.
+pub fn Parcel.parse(line: [u8]) -> Parcel {
+  (rest, some(clock)) = line.cut_last(',') else fail Unreadable.fields
+  (code, some(name)) = rest.cut_last(',') else fail Unreadable.fields
+  service = Service.from_name(name.trim().utf8_lossy()) else fail Unreadable.service
+  arrival = night.parse(clock.trim()) else fail Unreadable.arrival
+  Parcel { code: code.trim(), service, arrival }
+}
