@@ -64,6 +64,11 @@ pub fn Range.has(self, code: Int) -> Bool { @first <= code <= @last }
 
 pub fn Range.size(self) -> Int { @last - @first + 1 }
 
+// Whether `other` has all of these codes, and more.
+pub fn Range.is_inside(self, other: Range) -> Bool {
+  other.first <= @first and @last <= other.last and @size() < other.size()
+}
+
 pub Range is Shown {
   fn text(self) -> Text {
     if @first == @last { text(@first) } else { "{text(@first)}-{text(@last)}" }
