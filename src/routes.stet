@@ -1,11 +1,11 @@
 // Decides which of a service's routes each code follows.
 import ./codes { Code, Range }
-import ./parcels { ChuteNumber }
+import ./parcels { ChuteNumber, Service }
 import ./steps { Steps }
 
-// Parcels with these codes take the first of `chutes` whose flight is open. `line` is where the
-// table says so.
-pub data Route { codes: Range, chutes: List<ChuteNumber>, line: Int }
+// Parcels with these codes and services take the first of `chutes` whose flight is open. `line` is
+// where the table says so.
+pub data Route { codes: Range, services: List<Service>, chutes: List<ChuteNumber>, line: Int }
 
 pub type Flaw =
   | gap(Range)           // No route covers these codes.

@@ -1,5 +1,6 @@
 fn route(pattern: Str, line: Int) -> Route {
-  Route { codes: Range.parse(pattern) else panic("a test's pattern is valid"), chutes: [1], line }
+  range = Range.parse(pattern) else panic("a test's pattern is valid")
+  Route { codes: range, services: [:express], chutes: [1], line }
 }
 
 fn winning_line(routes: [Route], code: Str) -> Int {

@@ -1,0 +1,94 @@
+// A night's flights and routes, which choose each parcel's chute.
+import ./codes { Code }
+import ./night { Minute }
+import ./parcels { ByService, Chute, ChuteNumber, Parcel, Service, by_service }
+import ./routes { Flaw, Route }
+import ./steps { Steps }
+
+pub data Flight { name: Text, closes: Minute }
+
+pub type Plan {
+  pub readonly flights: Map<ChuteNumber, Flight>,
+  pub readonly routes: List<Route>,
+  winners: ByService<Steps<Route>>,
+}
+  // Every code has a route for each service, and any other that covers it is wider.
+  claim every service: Service {
+    every code: Code {
+      routes.wins(@winners.of(service).at(code), serving(@routes, service), code)
+    }
+  }
+
+pub data Flawed { service: Service, flaw: Flaw }
+
+fn serving(listed: [Route], service: Service) -> List<Route> {
+  listed.filter(route => route.services.has(service))
+}
+
+fn resolve(listed: [Route], service: Service) -> Steps<Route> {
+  routes.resolve(serving(listed, service)) catch flaw { fail Flawed { service, flaw } }
+}
+
+pub fn Plan.new(take flights: Map<ChuteNumber, Flight>, take listed: List<Route>) -> Plan {
+  require listed.all(route => route.chutes.all(number => flights.has(number)))
+  claim if succeeds {
+    identical(result.flights, old flights) and result.routes == old listed
+  }
+
+  claim if fails Flawed(e) { routes.is_real(e.flaw, serving(old listed, e.service)) }
+
+  winners = by_service(service => resolve(listed, service))
+  Plan { flights, routes: listed, winners }
+}
+
+spec fn Plan.is_open(self, number: ChuteNumber, arrival: Int) -> Bool {
+  @flights.get(number) is some(flight) and arrival < flight.closes
+}
+
+// A parcel takes the first of its route's flights that's open, and is only held if none is.
+spec fn Plan.follows(self, chute: Chute, route: Route, arrival: Minute) -> Bool {
+  match route.chutes.first_where(number => @is_open(number, arrival)) {
+    some(number) => chute == :aircraft(number)
+    none => chute == :hold
+  }
+}
+
+fn Plan.closes(self, number: ChuteNumber) -> Minute {
+  flight = @flights.get(number) else panic("a route only names the plan's flights")
+  flight.closes
+}
+
+fn Plan.first_open(self, route: Route, arrival: Minute) -> Chute {
+  claim @follows(result, route, arrival)
+
+  for number in route.chutes {
+    if arrival < @closes(number) { return :aircraft(number) }
+  }
+
+  :hold
+}
+
+pub fn Plan.chute_for(self, code: Code, service: Service, arrival: Minute) -> Chute {
+  @first_open(@winners.of(service).at(code), arrival)
+}
+
+pub fn Plan.chute(self, parcel: Parcel) -> Chute {
+  // Malformed codes go to hand sorting, and no others do.
+  claim (result == :hand) == not codes.is_well_formed(parcel.code)
+
+  // No parcel is sent to a flight that has closed.
+  claim every number, flight in @flights {
+    if flight.closes <= parcel.arrival { result != :aircraft(number) }
+  }
+
+  // A valid code has a narrowest route, and follows it.
+  claim if codes.parse(parcel.code) is some(code) {
+    any route in @routes {
+      routes.wins(route, serving(@routes, parcel.service), code)
+        and @follows(result, route, parcel.arrival)
+    }
+  }
+
+  code = codes.parse(parcel.code) else return :hand
+  @chute_for(code, parcel.service, parcel.arrival)
+}

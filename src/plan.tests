@@ -1,0 +1,46 @@
+fn minute(clock: Str) -> Minute { night.parse(clock) else panic("a test's time is valid") }
+
+fn route(pattern: Str, services: [Service], chutes: [ChuteNumber]) -> Route {
+  range = codes.Range.parse(pattern) else panic("a test's pattern is valid")
+  Route { codes: range, services, chutes, line: 1 }
+}
+
+fn flights() -> Map<ChuteNumber, Flight> {
+  var flights = Map<ChuteNumber, Flight>()
+  flights[1] = Flight { name: "EARLY", closes: minute("23:30") }
+  flights[2] = Flight { name: "LATE", closes: minute("01:30") }
+  flights[3] = Flight { name: "CANCELED", closes: minute("12:00") }
+  flights
+}
+
+fn sort(line: Str) -> Text {
+  plan = Plan(flights(), [route("*", Service.all, [3, 1]), route("0*", [:express], [1, 3, 2])])
+  "{plan.chute(Parcel.parse(line))}"
+}
+
+test "a parcel falls back as flights close, on either side of midnight" {
+  expect sort("04123,express,12:00") == "chute 1"
+  expect sort("04123,express,23:29") == "chute 1"
+  expect sort("04123,express,23:30") == "chute 2"
+  expect sort("04123,express,00:00") == "chute 2"
+  expect sort("04123,express,01:29") == "chute 2"
+  expect sort("04123,express,01:30") == "hold"
+  expect sort("04123,express,11:59") == "hold"
+}
+
+test "a route only applies to its own codes and services" {
+  expect sort("04123,standard,23:30") == "hold"
+  expect sort("41230,express,23:30") == "hold"
+}
+
+test "a malformed code goes to hand sorting, even when every flight has closed" {
+  code = each("", "4123", "041230", "0a123", "04A23", "04 23", "٠4123")
+  expect sort("{code},express,{each("22:00", "05:00")}") == "hand"
+}
+
+test "every service needs routes of its own" {
+  expect Plan(flights(), [route("*", [:express, :standard], [1])]) fails Flawed {
+    service: :economy,
+    flaw: :gap(_),
+  }
+}
