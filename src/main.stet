@@ -3,17 +3,26 @@ import io
 import printf
 import ./old_routine
 import ./parcels { Chute, Parcel }
+import ./plan { Plan }
+import ./table_file
 
 // Sends parcels down sorting chutes, by postal code, service and arrival time. Each parcel is a
 // line such as 04123,express,23:10.
 type Command =
-  | legacy(Parcels)  // sort parcels by the older C routine
+  | sort(table: cli.File, Parcels)  // sort parcels by a table
+  | legacy(Parcels)                 // sort parcels by the older C routine
 
 // Parcels come from standard input if there's no file.
 data Parcels { file: cli.File? }
 
 Command is cli.Cli
 Parcels is cli.Cli { file as "PARCELS" }
+
+fn read_plan(file: cli.File) -> Plan {
+  table_file.parse(io.read_text(file.path())) catch table_file.Invalid(e) {
+    fail table_file.Invalid { message: "{file}: {e.message}" }
+  }
+}
 
 // Prints each parcel with its chute, as it arrives. A line that can't be read doesn't stop the
 // belt. That parcel goes to hand sorting, and the exit code is 1.
@@ -36,11 +45,20 @@ fn sort_parcels(source: Parcels, choose: fn(Parcel) -> Chute) -> u8 {
 
 fn run(command: Command) -> u8 {
   match command {
+    :sort(file, source) => {
+      tonight = read_plan(file)
+      sort_parcels(source, parcel => tonight.chute(parcel))
+    }
     :legacy(source) => sort_parcels(source, parcel => old_routine.chute(parcel))
   }
 }
 
 fn main() -> u8 {
   command = cli.read<Command>("chutes") catch e { return cli.report(e) }
-  run(command) catch e { io.report(2, "chutes: {e}") }
+  run(command) catch failure {
+    match failure {
+      table_file.Invalid(e) => io.report(2, "chutes: {e.message}")
+      io.Error(e) => io.report(2, "chutes: {e}")
+    }
+  }
 }
