@@ -32,3 +32,18 @@ test "it lets malformed codes fly" {
   expect sort("41\x0023,standard,22:00") == "chute 2"
   expect sort("99999999999999999999999,standard,22:00") == "hand"
 }
+
+test "the survey says what the routine says of single parcels" {
+  set_time_limit(120s)
+  routing = survey()
+  for code in 0..codes.count by 333 {
+    for service in Service.all {
+      arrival = (code / 333 + Int(service) * 480) % night.length
+      expect routing.chute(code, service, arrival)
+        == chute(Parcel { code: codes.bytes(code), service, arrival })
+    }
+  }
+}
+
+// test/cutoffs.sh checks that there are no others.
+expect turning_points().map(night.text) == ["12:00", "23:30", "00:45", "01:30", "02:00", "03:30"]

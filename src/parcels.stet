@@ -1,5 +1,7 @@
 // What the scanner reads from a parcel, and where a parcel can go.
+import ./codes { Code }
 import ./night { Minute }
+import ./steps { Steps }
 
 pub type Service = express | standard | economy
 
@@ -32,6 +34,16 @@ pub Chute is Shown {
       :hand => "hand"
     }
   }
+}
+
+// A chute for each minute of the night.
+pub type Timeline = Steps<Chute>
+
+// Where every parcel with a valid code goes: for each service, a timeline for each code.
+pub data Routing { timelines: ByService<Steps<Timeline>> }
+
+pub fn Routing.chute(self, code: Code, service: Service, arrival: Minute) -> Chute {
+  @timelines.of(service).at(code).at(arrival)
 }
 
 // The code is just as it was scanned, so it may be malformed.

@@ -50,6 +50,21 @@ pub fn Steps.set_from(edit self, from: Size, take value: T) {
   }
 }
 
+pub fn of_list<T: Equal + Copy>(values: [T]) -> Steps<T> {
+  require values.size > 0
+  claim every position in 0..values.size { result.at(position) == values[position] }
+
+  var built = constant(values[0])
+  for position in 1..values.size {
+    invariant built.last_change() < position
+    invariant every done in 0..position { built.at(done) == values[done] }
+
+    built.set_from(position, values[position])
+  }
+
+  built
+}
+
 // Returns the first position after `position` that has another value, if there is one.
 fn Steps.next_change(self, position: Size) -> Size? {
   claim if result is some(next) { position < next and @at(next) != @at(position) }

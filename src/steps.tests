@@ -2,23 +2,17 @@
 type Color = red | green
 type Colors = List<Color?> where it.size > 0
 
-fn from_list(colors: Colors) -> Steps<Color?> {
-  var steps = constant<Color?>(none)
-  for position, color in colors { steps.set_from(position, color) }
-  steps
-}
-
 fn plain_at(colors: Colors, position: Size) -> Color? { colors[min(position, colors.size - 1)] }
 
 test "steps agree with plain lists" (a: Colors, b: Colors) {
-  pairs = combine(from_list(a), from_list(b), (x, y) => (x, y))
+  pairs = combine(of_list(a), of_list(b), (x, y) => (x, y))
   for position in 0..=a.size + b.size {
     expect pairs.at(position) == (plain_at(a, position), plain_at(b, position))
   }
 }
 
 test "equal neighbors become one span, and the last span stops at the end" {
-  steps = from_list([:red, :red, none, :red, :green, :green])
+  steps = of_list<Color?>([:red, :red, none, :red, :green, :green])
   expect spans(steps, 9) == [
     Span { first: 0, last: 1, value: :red },
     Span { first: 3, last: 3, value: :red },
