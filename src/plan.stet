@@ -1,7 +1,7 @@
 // A night's flights and routes, which choose each parcel's chute.
 import ./codes { Code }
 import ./night { Minute }
-import ./parcels { ByService, Chute, ChuteNumber, Parcel, Service, by_service }
+import ./parcels { ByService, Chute, ChuteNumber, Parcel, Routing, Service, Timeline, by_service }
 import ./routes { Flaw, Route }
 import ./steps { Steps }
 
@@ -12,6 +12,10 @@ pub type Plan {
   pub readonly routes: List<Route>,
   winners: ByService<Steps<Route>>,
 }
+  claim every route in @routes {
+    every number in route.chutes { @flights.has(number) }
+  }
+
   // Every code has a route for each service, and any other that covers it is wider.
   claim every service: Service {
     every code: Code {
@@ -68,11 +72,10 @@ fn Plan.first_open(self, route: Route, arrival: Minute) -> Chute {
   :hold
 }
 
-pub fn Plan.chute_for(self, code: Code, service: Service, arrival: Minute) -> Chute {
-  @first_open(@winners.of(service).at(code), arrival)
-}
-
 pub fn Plan.chute(self, parcel: Parcel) -> Chute {
+  claim never panics
+  claim terminates
+
   // Malformed codes go to hand sorting, and no others do.
   claim (result == :hand) == not codes.is_well_formed(parcel.code)
 
@@ -90,5 +93,36 @@ pub fn Plan.chute(self, parcel: Parcel) -> Chute {
   }
 
   code = codes.parse(parcel.code) else return :hand
-  @chute_for(code, parcel.service, parcel.arrival)
+  @first_open(@winners.of(parcel.service).at(code), parcel.arrival)
+}
+
+fn Plan.timeline(self, route: Route) -> Timeline {
+  claim every arrival: Minute { @follows(result.at(arrival), route, arrival) }
+
+  var timeline = steps.constant(Chute.hold), from: Minute = 0
+  for at, number in route.chutes {
+    invariant from == 0 or timeline.last_change() < from
+    invariant every arrival in 0..from { @follows(timeline.at(arrival), route, arrival) }
+    invariant every earlier in route.chutes[..at] { not @is_open(earlier, from) }
+
+    // A fallback that closes before the flights ahead of it is never used.
+    if @closes(number) > from {
+      timeline.set_from(from, :aircraft(number))
+      from = @closes(number)
+    }
+  }
+
+  timeline.set_from(from, :hold)
+  timeline
+}
+
+pub fn Plan.routing(self) -> Routing {
+  // The comparison sees just what sorting does.
+  claim every parcel: Parcel {
+    if codes.parse(parcel.code) is some(code) {
+      result.chute(code, parcel.service, parcel.arrival) == @chute(parcel)
+    }
+  }
+
+  Routing { timelines: by_service(service => @winners.of(service).map(route => @timeline(route))) }
 }

@@ -13,10 +13,11 @@ fn flights() -> Map<ChuteNumber, Flight> {
   flights
 }
 
-fn sort(line: Str) -> Text {
-  plan = Plan(flights(), [route("*", Service.all, [3, 1]), route("0*", [:express], [1, 3, 2])])
-  "{plan.chute(Parcel.parse(line))}"
+fn sample() -> Plan {
+  Plan(flights(), [route("*", Service.all, [3, 1]), route("0*", [:express], [1, 3, 2])])
 }
+
+fn sort(line: Str) -> Text { "{sample().chute(Parcel.parse(line))}" }
 
 test "a parcel falls back as flights close, on either side of midnight" {
   expect sort("04123,express,12:00") == "chute 1"
@@ -42,5 +43,16 @@ test "every service needs routes of its own" {
   expect Plan(flights(), [route("*", [:express, :standard], [1])]) fails Flawed {
     service: :economy,
     flaw: :gap(_),
+  }
+}
+
+test "the routing of all parcels agrees with sorting them one by one" {
+  plan = sample()
+  routing = plan.routing()
+  code = each(0, 35_999, 36_000, codes.count - 1)
+  service = each(Service.all)
+  for arrival in 0..night.length {
+    expect routing.chute(code, service, arrival)
+      == plan.chute(Parcel { code: codes.bytes(code), service, arrival })
   }
 }
