@@ -93,7 +93,11 @@ pub fn Plan.chute(self, parcel: Parcel) -> Chute {
   }
 
   code = codes.parse(parcel.code) else return :hand
-  @first_open(@winners.of(parcel.service).at(code), parcel.arrival)
+  route = @winners.of(parcel.service).at(code)
+  prove routes.wins(route, serving(@routes, parcel.service), code)
+  prove @routes.has(route)
+  prove every number in route.chutes { @flights.has(number) }
+  @first_open(route, parcel.arrival)
 }
 
 fn Plan.timeline(self, route: Route) -> Timeline {

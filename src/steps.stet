@@ -2,42 +2,48 @@
 // are codes or minutes, and long stretches of both are alike, so this is how the program handles
 // all of them at once.
 
-data Step<T> { from: Size, value: T }
+// Every code and minute fits, and the range also limits the length of a list of steps.
+const position_count = 1 << 32
+
+pub type Position = Int where 0 <= it < position_count
+
+data Step<T> { from: Position, value: T }
 
 pub type Steps<T: Equal + Copy> { list: List<Step<T>> }
   claim @list.size > 0 and @list[0].from == 0
   claim every i in 0..@list.size {
     every j in i + 1..@list.size { @list[i].from < @list[j].from }
   }
+  claim @list.size <= @list[@list.size - 1].from + 1
   claim every i in 1..@list.size { @list[i - 1].value != @list[i].value }
 
 // The positions from `first` to `last`, including both, and the value that they share.
-pub data Span<T> { first: Size, last: Size, value: T }
+pub data Span<T> { first: Position, last: Position, value: T }
 
 pub fn Span.has(self, position: Int) -> Bool { @first <= position <= @last }
 
 pub fn constant<T: Equal + Copy>(take value: T) -> Steps<T> {
-  claim every position: Size { result.at(position) == old value }
+  claim every position: Position { result.at(position) == old value }
   claim result.last_change() == 0
 
   Steps { list: [Step { from: 0, value }] }
 }
 
-fn Steps.index_at(self, position: Size) -> Int {
+fn Steps.index_at(self, position: Position) -> Int {
   claim 0 <= result < @list.size and @list[result].from <= position
   claim result + 1 == @list.size or position < @list[result + 1].from
 
   @list.partition_point(step => step.from <= position) - 1
 }
 
-pub fn Steps.at(self, position: Size) -> read T { @list[@index_at(position)].value }
+pub fn Steps.at(self, position: Position) -> read T { @list[@index_at(position)].value }
 
-pub fn Steps.last_change(self) -> Size { @list[@list.size - 1].from }
+pub fn Steps.last_change(self) -> Position { @list[@list.size - 1].from }
 
 // Gives `value` to every position from `from` on.
-pub fn Steps.set_from(edit self, from: Size, take value: T) {
+pub fn Steps.set_from(edit self, from: Position, take value: T) {
   require from == 0 or from > @last_change()
-  claim every position: Size {
+  claim every position: Position {
     @at(position) == if position < from { (old self).at(position) } else { old value }
   }
 
@@ -51,7 +57,7 @@ pub fn Steps.set_from(edit self, from: Size, take value: T) {
 }
 
 pub fn of_list<T: Equal + Copy>(values: [T]) -> Steps<T> {
-  require values.size > 0
+  require 0 < values.size <= position_count
   claim every position in 0..values.size { result.at(position) == values[position] }
 
   var built = constant(values[0])
@@ -66,9 +72,9 @@ pub fn of_list<T: Equal + Copy>(values: [T]) -> Steps<T> {
 }
 
 // Returns the first position after `position` that has another value, if there is one.
-fn Steps.next_change(self, position: Size) -> Size? {
+fn Steps.next_change(self, position: Position) -> Position? {
   claim if result is some(next) { position < next and @at(next) != @at(position) }
-  claim every later: Size {
+  claim every later: Position {
     if position <= later and (result is none or result is some(next) and later < next) {
       @at(later) == @at(position)
     }
@@ -77,7 +83,7 @@ fn Steps.next_change(self, position: Size) -> Size? {
   @list.get(@index_at(position) + 1)?.from
 }
 
-fn earlier(a: Size?, b: Size?) -> Size? {
+fn earlier(a: Position?, b: Position?) -> Position? {
   if a is some(x) and b is some(y) { min(x, y) } else { a else b }
 }
 
@@ -87,12 +93,13 @@ pub fn combine<A: Equal + Copy, B: Equal + Copy, C: Equal + Copy>(
   b: Steps<B>,
   f: fn(A, B) -> C,
 ) -> Steps<C> {
-  claim every position: Size { result.at(position) == f(a.at(position), b.at(position)) }
+  claim every position: Position { result.at(position) == f(a.at(position), b.at(position)) }
 
-  var combined = constant(f(a.at(0), b.at(0))), from: Size = 0
+  var combined = constant(f(a.at(0), b.at(0))), from: Position = 0
   while earlier(a.next_change(from), b.next_change(from)) is some(next) {
+    decreases position_count - from
     invariant combined.last_change() <= from
-    invariant every position: Size {
+    invariant every position: Position {
       combined.at(position) == f(a.at(min(position, from)), b.at(min(position, from)))
     }
 
@@ -104,13 +111,13 @@ pub fn combine<A: Equal + Copy, B: Equal + Copy, C: Equal + Copy>(
 }
 
 pub fn Steps.map<T, U: Equal + Copy>(self, f: fn(T) -> U) -> Steps<U> {
-  claim every position: Size { result.at(position) == f(@at(position)) }
+  claim every position: Position { result.at(position) == f(@at(position)) }
 
   combine(self, self, (value, _) => f(value))
 }
 
 // Condenses the positions below `end` that have a value into as few spans as possible.
-pub fn spans<T: Equal + Copy>(steps: Steps<T?>, end: Size) -> List<Span<T>> {
+pub fn spans<T: Equal + Copy>(steps: Steps<T?>, end: Position) -> List<Span<T>> {
   claim every span in result {
     span.first <= span.last < end
       and every position in span.first..=span.last { steps.at(position) == span.value }
@@ -128,8 +135,10 @@ pub fn spans<T: Equal + Copy>(steps: Steps<T?>, end: Size) -> List<Span<T>> {
     span.last + 1 == end or steps.at(span.last + 1) != span.value
   }
 
-  var found = List<Span<T>>(), first: Size = 0
+  var found = List<Span<T>>(), first: Position = 0
   while first < end {
+    invariant found.size <= first
+
     next = min(steps.next_change(first) else end, end)
     if steps.at(first) is some(value) { found.push(Span { first, last: next - 1, value }) }
     first = next

@@ -2,7 +2,7 @@
 type Color = red | green
 type Colors = List<Color?> where it.size > 0
 
-fn plain_at(colors: Colors, position: Size) -> Color? { colors[min(position, colors.size - 1)] }
+fn plain_at(colors: Colors, position: Position) -> Color? { colors[min(position, colors.size - 1)] }
 
 test "steps agree with plain lists" (a: Colors, b: Colors) {
   pairs = combine(of_list(a), of_list(b), (x, y) => (x, y))

@@ -1,0 +1,147 @@
+// Finds the codes that two routings send down different chutes.
+import ./codes { Code }
+import ./night { Minute }
+import ./parcels { ByService, Chute, Routing, Service, Timeline }
+import ./steps { Span, Steps }
+
+pub data Move { from: Chute, to: Chute }
+
+// The arrival times at which a code's chute differs, in order.
+pub type Periods = List<Span<Move>>
+
+// A range of codes that all change in the same way.
+pub type Change = Span<ByService<Periods>>
+
+// Whether some parcel with this code would go down a different chute.
+spec fn has_changed(before: Routing, after: Routing, code: Code) -> Bool {
+  any service: Service {
+    any arrival: Minute {
+      before.chute(code, service, arrival) != after.chute(code, service, arrival)
+    }
+  }
+}
+
+// Whether `periods` has every minute at which the timelines differ and no other, with its chutes.
+spec fn describes(periods: [Span<Move>], before: Timeline, after: Timeline) -> Bool {
+  (every period in periods {
+    period.first <= period.last < night.length
+      and period.value.from != period.value.to
+      and every arrival in period.first..=period.last {
+        period.value == Move { from: before.at(arrival), to: after.at(arrival) }
+      }
+  })
+    and every arrival: Minute {
+      before.at(arrival) == after.at(arrival) or any period in periods { period.has(arrival) }
+    }
+}
+
+fn move(from: Chute, to: Chute) -> Move? {
+  if from == to { none } else { Move { from, to } }
+}
+
+fn compare_timelines(before: Timeline, after: Timeline) -> Periods {
+  claim describes(result, before, after)
+
+  steps.spans(steps.combine(before, after, move), night.length)
+}
+
+fn compare_service(before: Routing, after: Routing, service: Service) -> Steps<Periods> {
+  claim every code: Code {
+    describes(
+      result.at(code),
+      before.timelines.of(service).at(code),
+      after.timelines.of(service).at(code),
+    )
+  }
+
+  steps.combine(before.timelines.of(service), after.timelines.of(service), compare_timelines)
+}
+
+fn if_changed(express: Periods, standard: Periods, economy: Periods) -> ByService<Periods>? {
+  if express.is_empty() and standard.is_empty() and economy.is_empty() { return none }
+  ByService { express, standard, economy }
+}
+
+pub fn compare(before: Routing, after: Routing) -> List<Change> {
+  claim never panics
+  claim terminates
+
+  // The ranges contain all the changed codes.
+  claim every code: Code {
+    if has_changed(before, after, code) {
+      any change in result { change.has(code) }
+    }
+  }
+
+  // They contain no others.
+  claim every change in result { change.first <= change.last < codes.count }
+  claim every change in result {
+    every code: Code {
+      if change.has(code) { has_changed(before, after, code) }
+    }
+  }
+
+  // A range's periods are right for each code in it.
+  claim every change in result {
+    every code: Code {
+      every service: Service {
+        if change.has(code) {
+          describes(
+            change.value.of(service),
+            before.timelines.of(service).at(code),
+            after.timelines.of(service).at(code),
+          )
+        }
+      }
+    }
+  }
+
+  // The ranges are in order, no code is in two, and two that touch can't be joined.
+  claim every i in 0..result.size {
+    every j in i + 1..result.size {
+      result[i].last < result[j].first
+        and (result[i].last + 1 < result[j].first or result[i].value != result[j].value)
+    }
+  }
+
+  express = compare_service(before, after, :express)
+  standard = compare_service(before, after, :standard)
+  economy = compare_service(before, after, :economy)
+  faster = steps.combine(express, standard, (a, b) => (a, b))
+  changed = steps.combine(faster, economy, ((a, b), c) => if_changed(a, b, c))
+  found = steps.spans(changed, codes.count)
+
+  prove every change in found {
+    every code: Code {
+      if change.has(code) { has_changed(before, after, code) }
+    }
+  } by {
+    prove changed.at(code) == change.value
+    shows_change(express.at(code), before, after, code, :express)
+    shows_change(standard.at(code), before, after, code, :standard)
+    shows_change(economy.at(code), before, after, code, :economy)
+  }
+
+  found
+}
+
+// The first minute of a period is one at which the code's chute differs.
+proof fn shows_change(
+  periods: Periods,
+  before: Routing,
+  after: Routing,
+  code: Code,
+  service: Service,
+) {
+  require describes(
+    periods,
+    before.timelines.of(service).at(code),
+    after.timelines.of(service).at(code),
+  )
+  claim periods.is_empty() or has_changed(before, after, code)
+
+  if periods.size > 0 {
+    prove before.chute(code, service, periods[0].first)
+      != after.chute(code, service, periods[0].first)
+  }
+}
