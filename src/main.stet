@@ -1,9 +1,11 @@
 import cli
 import io
 import printf
+import ./changes
 import ./old_routine
 import ./parcels { Chute, Parcel }
 import ./plan { Plan }
+import ./report
 import ./table_file
 
 // Sends parcels down sorting chutes, by postal code, service and arrival time. Each parcel is a
@@ -11,6 +13,7 @@ import ./table_file
 type Command =
   | sort(table: cli.File, Parcels)  // sort parcels by a table
   | legacy(Parcels)                 // sort parcels by the older C routine
+  | compare(table: cli.File)        // list the ranges of codes that a table would send elsewhere
 
 // Parcels come from standard input if there's no file.
 data Parcels { file: cli.File? }
@@ -50,6 +53,12 @@ fn run(command: Command) -> u8 {
       sort_parcels(source, parcel => tonight.chute(parcel))
     }
     :legacy(source) => sort_parcels(source, parcel => old_routine.chute(parcel))
+    :compare(file) => {
+      tonight = read_plan(file)
+      found = changes.compare(old_routine.survey(), tonight.routing())
+      io.with_stdout(add => add(report.text(found, tonight)))
+      0
+    }
   }
 }
 

@@ -72,3 +72,21 @@ test "no parcel is sorted by a table with a flaw" with scenarios {
       == CommandResult { exit_code: 2, stderr: "chutes: gap: no route covers 00000 for express\n" }
   })
 }
+
+test "compare finds the codes with a leading zero or a letter that the routine misreads"
+    with scenarios {
+  set_time_limit(120s)
+  with_tool(() => {
+    outcome = run_command("compare hub.table")
+    expect outcome.exit_code == 0 and outcome.stderr == ""
+
+    [summary, _, _, ..] = outcome.stdout.lines() else panic("the report has headings")
+    expect summary == "1,151,771 of 1,296,000 codes would go down a different chute, in 21 ranges."
+
+    rows = outcome.stdout.lines()[3..].filter(line => line != "" and not line.starts_with(" "))
+    expect rows.map(row => row.cut(' ').0).join(" ")
+      == "00000 00030-00049 00050-00069 00070-00099 00300-00499 00500-00699 00700-00999 "
+        + "03000-04999 05000-06999 07000-09999 0A000-0Z999 3A000-3Z999 4A000-4Z999 5A000-5Z999 "
+        + "6A000-6Z999 7A000-7Z999 8A000-8Z999 9A000-9Z999 A0000-PZ999 Q0000-QZ999 R0000-ZZ999"
+  })
+}
