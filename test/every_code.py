@@ -1,0 +1,161 @@
+#!/usr/bin/env python3
+"""Checks what the built program prints against a plain model, on all 1,296,000 codes.
+
+The model has one byte for each code, which is its chute. It gets the old chutes by calling the C
+routine itself, and shares nothing with the program.
+"""
+import bisect
+import ctypes
+import itertools
+import os
+import random
+import re
+import string
+import subprocess
+from pathlib import Path
+
+PROJECT = Path(__file__).resolve().parent.parent
+SYMBOLS = string.digits + string.ascii_uppercase
+CODES = ["".join(code) for code in itertools.product(*[SYMBOLS] * 2, *[string.digits] * 3)]
+POSITION = {code: position for position, code in enumerate(CODES)}
+PACKED = "\0".join(CODES).encode()
+SERVICES = ["express", "standard", "economy"]
+NIGHT = [f"{hour % 24:02}:{minute:02}" for hour in range(12, 36) for minute in range(60)]
+OLD_CUTOFFS = ["23:30", "00:45", "01:30", "02:00", "03:30"]
+HAND, HOLD = 0, 99
+
+
+def build_old_routine():
+    Path("all.c").write_text("""
+        #include "chute.h"
+        void all(const char *codes, int count, int service, int hhmm, char *chutes) {
+          for (int i = 0; i < count; i++) chutes[i] = chute_for(codes + 6 * i, service, hhmm);
+        }""")
+    legacy = PROJECT / "legacy"
+    flags = ["-O2", "-shared", "-fPIC", "-I", legacy, "-o", "all.so"]
+    subprocess.run([os.environ.get("CC", "cc"), *flags, "all.c", legacy / "chute.c"], check=True)
+    return ctypes.CDLL("./all.so")
+
+
+OLD_ROUTINE = build_old_routine()
+
+
+def old_chutes(service, minute):
+    chutes = ctypes.create_string_buffer(len(CODES))
+    hhmm = int(NIGHT[minute].replace(":", ""))
+    OLD_ROUTINE.all(PACKED, len(CODES), SERVICES.index(service), hhmm, chutes)
+    return bytearray(chutes.raw)
+
+
+def positions(pattern):
+    if pattern.endswith("*"):
+        prefix = pattern[:-1]
+        return range(bisect.bisect_left(CODES, prefix), bisect.bisect_left(CODES, prefix + "~"))
+    return range(POSITION[pattern[:5]], POSITION[pattern[-5:]] + 1)
+
+
+def service_list(word):
+    return SERVICES if word == "all" else word.split(",")
+
+
+def chute_number(text):
+    return {"hand": HAND, "hold": HOLD}.get(text) if text[0] == "h" else int(text.split()[1])
+
+
+class Table:
+    def __init__(self, path):
+        self.path, self.flights, self.routes = path, {}, []
+        for line in path.read_text().splitlines():
+            kind, *words = line.split("#")[0].split() or [""]
+            if kind == "flight":
+                self.flights[words[0]] = (int(words[1]), NIGHT.index(words[2]))
+            elif kind == "route":
+                self.routes.append((positions(words[0]), service_list(words[1]), words[2:]))
+
+    def chutes(self, service, minute):
+        """Paints the routes from the widest to the narrowest."""
+        chutes = bytearray(len(CODES))
+        for codes, services, names in sorted(self.routes, key=lambda route: -len(route[0])):
+            if service in services:
+                flights = [self.flights[name] for name in names]
+                chute = next((chute for chute, closes in flights if minute < closes), HOLD)
+                chutes[codes.start:codes.stop] = bytes([chute]) * len(codes)
+        return chutes
+
+
+def run(*arguments, text=""):
+    command = [os.environ["PROGRAM"], *arguments]
+    return subprocess.run(command, input=text, stdout=subprocess.PIPE, text=True, check=True).stdout
+
+
+def read_report(text):
+    """Returns the summary, the ranges, and rows of (codes, services, minutes, old, new)."""
+    summary, _, _headings, *lines = text.splitlines()
+    ranges, rows = [], []
+    for line in filter(None, lines):
+        *labels, times, old, new = re.split(" {2,}", line.strip())
+        if len(labels) == 3:
+            ranges.append(positions(labels[0]))
+            assert labels[1] == f"{len(ranges[-1]):,}", line
+        if labels:
+            services = service_list(labels[-1])
+        minutes = range(NIGHT.index(times[:5]), NIGHT.index(times[6:]) + 1)
+        rows.append((ranges[-1], services, minutes, chute_number(old), chute_number(new)))
+    return summary, ranges, rows
+
+
+def check_compare(table):
+    """Making the reported changes to the old chutes has to give the new ones, and each is real."""
+    summary, ranges, rows = read_report(run("compare", table.path))
+    assert all(a.stop <= b.start for a, b in zip(ranges, ranges[1:]))
+    assert summary.startswith(f"{sum(map(len, ranges)):,} of {len(CODES):,} codes")
+
+    edges = {NIGHT.index(cutoff) for cutoff in OLD_CUTOFFS}
+    edges |= {closes for _, closes in table.flights.values()}
+    edges |= {edge for row in rows for edge in (row[2].start, row[2].stop)}
+    minutes = {minute % len(NIGHT) for edge in edges | {0} for minute in (edge - 1, edge)}
+    for service, minute in itertools.product(SERVICES, minutes):
+        chutes = old_chutes(service, minute)
+        for codes, services, period, old, new in rows:
+            if service in services and minute in period:
+                assert old != new and chutes.count(old, codes.start, codes.stop) == len(codes)
+                chutes[codes.start:codes.stop] = bytes([new]) * len(codes)
+        assert chutes == table.chutes(service, minute), (table.path, service, NIGHT[minute])
+
+
+def check_sort(table, service, clock):
+    parcels = [f"{code},{service},{clock}" for code in CODES]
+    chutes = table.chutes(service, NIGHT.index(clock))
+    expected = [
+        f"{parcel} -> {'hold' if chute == HOLD else f'chute {chute}'}"
+        for parcel, chute in zip(parcels, chutes)
+    ]
+    assert run("sort", table.path, text="\n".join(parcels)).splitlines() == expected
+
+
+def random_table(seed):
+    """Writes a table of nested ranges, in no particular order."""
+    rng = random.Random(seed)
+    names = [f"F{chute}" for chute in range(1, 9)]
+    closings = OLD_CUTOFFS + ["12:00", "11:59"] + rng.sample(NIGHT, 4)
+    flights = [f"flight {name} {name[1:]} {rng.choice(closings)}" for name in names]
+    routes = []
+
+    def add_routes(first, last, services, depth):
+        choices = " ".join(rng.choices(names, k=rng.randint(1, 4)))
+        routes.append(f"route {CODES[first]}-{CODES[last]} {services} {choices}")
+        if depth > 0 and last - first > 4:
+            cuts = [first, *sorted(rng.sample(range(first + 1, last + 1), 4)), last + 1]
+            for start, stop in rng.sample(list(zip(cuts, cuts[1:])), 3):
+                add_routes(start, stop - 1, rng.choice(["all", *SERVICES]), depth - 1)
+
+    add_routes(0, len(CODES) - 1, "all", 5)
+    rng.shuffle(routes)
+    path = Path(f"random{seed}.table")
+    path.write_text("\n".join(flights + routes))
+    return Table(path)
+
+
+for table in [Table(PROJECT / "hub.table"), random_table(1), random_table(2)]:
+    check_compare(table)
+    check_sort(table, "express", "00:45")

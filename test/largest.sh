@@ -1,0 +1,23 @@
+#!/bin/sh
+# Runs a table with a route for every code, and a flight for every minute of the night.
+set -eu
+
+awk 'BEGIN {
+  for (minute = 0; minute < 1440; minute++) {
+    printf "flight F%d %d %02d:%02d\n", minute, minute + 1, (12 + int(minute / 60)) % 24, minute % 60
+  }
+
+  symbols = "0123456789ABCDEFGHIJKLMNOPQRSTUVWXYZ"
+  for (n = 0; n < 1296000; n++) {
+    area = substr(symbols, int(n / 36000) + 1, 1) substr(symbols, int(n / 1000) % 36 + 1, 1)
+    printf "route %s%03d all F%d\n", area, n % 1000, n % 1440
+  }
+}' > table
+
+printf 'ZZ999,economy,11:58\nZZ999,economy,11:59\n' | "$PROGRAM" sort table > sorted
+printf 'ZZ999,economy,11:58 -> chute 1440\nZZ999,economy,11:59 -> hold\n' | diff - sorted
+
+# No flight here has both the chute and the cutoff of an old one, and no two neighbors share a flight.
+"$PROGRAM" compare table > report
+test "$(head -n 1 report)" = \
+  '1,296,000 of 1,296,000 codes would go down a different chute, in 1,296,000 ranges.'
