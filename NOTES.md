@@ -23,3 +23,17 @@ SPEC.md is a brief, so these were decided without the owner.
 4. A parcel isn't held, or sent to a fallback, while an earlier choice of its rule is still open.
 5. The reported ranges contain all the changed codes and no others.
 6. What the report says about a range is true of every code in it, at every minute that it names.
+
+## Other rules that a user would notice
+- A parcel whose service or time can't be read goes to hand sorting, with a message, and the rest are
+  still sorted. A malformed code alone is routine, and gets no message.
+- Blank lines among the parcels are skipped, and spaces around a field are ignored.
+- Each parcel's line is echoed with its chute, with control characters and invalid bytes replaced.
+- Each flight has a name and a chute of its own, and is declared above the routes that name it.
+- A flight that closes at 12:00 is closed all night, which is how to cancel one.
+- A fallback may close before the flights ahead of it. It's then never used.
+- An exception replaces the wider route whole. It doesn't fall back on that route's flights.
+- The comparison is by chute number, so giving a chute to another flight isn't reported as a change.
+- The comparison covers valid codes only. The older routine lets some malformed ones fly, such as 41,
+  and the table sends them all to hand sorting.
+- `compare` exits with 0 whether or not it finds changes.
