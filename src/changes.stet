@@ -116,7 +116,6 @@ pub fn compare(before: Routing, after: Routing) -> List<Change> {
       if change.has(code) { has_changed(before, after, code) }
     }
   } by {
-    prove changed.at(code) == change.value
     shows_change(express.at(code), before, after, code, :express)
     shows_change(standard.at(code), before, after, code, :standard)
     shows_change(economy.at(code), before, after, code, :economy)

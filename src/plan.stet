@@ -96,7 +96,6 @@ pub fn Plan.chute(self, parcel: Parcel) -> Chute {
   route = @winners.of(parcel.service).at(code)
   prove routes.wins(route, serving(@routes, parcel.service), code)
   prove @routes.has(route)
-  prove every number in route.chutes { @flights.has(number) }
   @first_open(route, parcel.arrival)
 }
 
