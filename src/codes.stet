@@ -60,8 +60,6 @@ pub proof fn nothing_is_lost(text: [u8]) {
 
 pub fn text(code: Code) -> Text { bytes(code).utf8() else panic("a code is ASCII") }
 
-pub fn Range.has(self, code: Int) -> Bool { @first <= code <= @last }
-
 pub fn Range.size(self) -> Int { @last - @first + 1 }
 
 // Whether `other` has all of these codes, and more.

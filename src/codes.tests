@@ -37,6 +37,8 @@ test range_text {
   ""            => none
 }
 
+fn Range.has(self, code: Int) -> Bool { @first <= code <= @last }
+
 test "a prefix covers the codes that start with it, and not their neighbors" (code: Code) {
   prefix = text(code).first_bytes(each(0..=length))
   range = Range.of_prefix(prefix) else panic("a code starts with it")

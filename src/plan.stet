@@ -26,6 +26,11 @@ pub type Plan {
 pub data Flawed { service: Service, flaw: Flaw }
 
 fn serving(listed: [Route], service: Service) -> List<Route> {
+  claim every route in result { listed.has(route) and route.services.has(service) }
+  claim every route in listed {
+    if route.services.has(service) { result.has(route) }
+  }
+
   listed.filter(route => route.services.has(service))
 }
 
