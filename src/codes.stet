@@ -58,6 +58,11 @@ pub proof fn nothing_is_lost(text: [u8]) {
   claim if parse(text) is some(code) { bytes(code)[..] == text }
 }
 
+// Codes compare as their texts do.
+pub proof fn keeps_text_order(a: [u8], b: [u8]) {
+  claim if parse(a) is some(x) and parse(b) is some(y) { (x <= y) == (a <= b) }
+}
+
 pub fn text(code: Code) -> Text { bytes(code).utf8() else panic("a code is ASCII") }
 
 pub fn Range.size(self) -> Int { @last - @first + 1 }
@@ -73,18 +78,45 @@ pub Range is Shown {
   }
 }
 
+// Whether `text` is one of these codes.
+pub spec fn Range.has_text(self, text: [u8]) -> Bool {
+  parse(text) is some(code) and @first <= code <= @last
+}
+
 // Returns the codes that start with `prefix`, or none if no code does.
 pub fn Range.of_prefix(prefix: [u8]) -> Range? {
+  claim never panics
+  claim every text: List<u8> {
+    (result is some(range) and range.has_text(text))
+      == (is_well_formed(text) and text.starts_with(prefix))
+  }
+
   if prefix.size > length { return none }
   first = try parse(concat([prefix, "00000".bytes[prefix.size..]]))
   last = try parse(concat([prefix, "ZZ999".bytes[prefix.size..]]))
   Range { first, last }
 }
 
+// Whether a table's `pattern` stands for the code `text`. This only looks at how they're spelled.
+pub spec fn matches(pattern: [u8], text: [u8]) -> Bool {
+  if not is_well_formed(text) { return false }
+  if pattern.ends_with("*") { return text.starts_with(pattern[..pattern.size - 1]) }
+  if pattern.size != 11 or pattern[5] != '-' { return text == pattern }
+  (low, high) = (pattern[..5], pattern[6..])
+  is_well_formed(low) and is_well_formed(high) and low <= text and text <= high
+}
+
 // Reads a prefix such as 4A*, a range such as 30000-4Z999, or a single code.
-pub fn Range.parse(text: [u8]) -> Range? {
-  if text.strip_suffix("*") is some(prefix) { return Range.of_prefix(prefix) }
-  (before, after) = text.cut('-')
+pub fn Range.parse(pattern: [u8]) -> Range? {
+  claim never panics
+
+  // The range has just the codes that match. It can't be empty, so it's none only if no code does.
+  claim every text: List<u8> {
+    (result is some(range) and range.has_text(text)) == matches(pattern, text)
+  }
+
+  if pattern.strip_suffix("*") is some(prefix) { return Range.of_prefix(prefix) }
+  (before, after) = pattern.cut('-')
   first = try parse(before)
   last = try parse(after else before)
   if first <= last { Range { first, last } } else { none }

@@ -21,20 +21,26 @@ test "codes are in the order of their text" {
 fn range_text(pattern: Str) -> Text? { Range.parse(pattern).map(range => "{range}") }
 
 test range_text {
-  "*"           => "00000-ZZ999"
-  "0*"          => "00000-0Z999"
-  "4A*"         => "4A000-4A999"
-  "967*"        => "96700-96799"
-  "04123*"      => "04123"
-  "04123"       => "04123"
-  "30000-4Z999" => "30000-4Z999"
-  "4Z999-30000" => none
-  "30000-"      => none
-  "3-4"         => none
-  "41A*"        => none
-  "041230*"     => none
-  "4**"         => none
-  ""            => none
+  "*"                 => "00000-ZZ999"
+  "0*"                => "00000-0Z999"
+  "4A*"               => "4A000-4A999"
+  "967*"              => "96700-96799"
+  "04123*"            => "04123"
+  "04123"             => "04123"
+  "30000-4Z999"       => "30000-4Z999"
+  "09999-0A000"       => "09999-0A000"
+  "04123-04123"       => "04123"
+  "0A000-09999"       => none
+  "4Z999-30000"       => none
+  "-30000"            => none
+  "30000-4*"          => none
+  "30000-40000-50000" => none
+  "30000-"            => none
+  "3-4"               => none
+  "41A*"              => none
+  "041230*"           => none
+  "4**"               => none
+  ""                  => none
 }
 
 fn Range.has(self, code: Int) -> Bool { @first <= code <= @last }
