@@ -23,10 +23,14 @@ pub type Plan {
     }
   }
 
+  // No two routes cross or tie, even where a narrower one wins all the codes that they share.
+  claim every service: Service { routes.has_no_clash(serving(@routes, service)) }
+
 pub data Flawed { service: Service, flaw: Flaw }
 
 fn serving(listed: [Route], service: Service) -> List<Route> {
   claim every route in result { listed.has(route) and route.services.has(service) }
+  claim every route in result { result.count_of(route) == listed.count_of(route) }
   claim every route in listed {
     if route.services.has(service) { result.has(route) }
   }

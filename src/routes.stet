@@ -27,6 +27,20 @@ pub spec fn wins(winner: Route, routes: [Route], code: Code) -> Bool {
   }
 }
 
+// Whether two routes share a code, though neither is an exception to the other.
+pub spec fn clashes(a: Route, b: Route) -> Bool {
+  (covers(a, b.codes.first) or covers(b, a.codes.first))
+    and not encloses(a, b)
+    and not encloses(b, a)
+}
+
+// This goes further than `wins`, which can't see a clash that a narrower route hides.
+pub spec fn has_no_clash(routes: [Route]) -> Bool {
+  every i in 0..routes.size {
+    every j in i + 1..routes.size { not clashes(routes[i], routes[j]) }
+  }
+}
+
 pub spec fn is_real(flaw: Flaw, routes: [Route]) -> Bool {
   match flaw {
     :gap(range) => every route in routes {
@@ -36,8 +50,7 @@ pub spec fn is_real(flaw: Flaw, routes: [Route]) -> Bool {
       and routes.has(b)
       and (a != b or routes.count_of(a) > 1)
       and covers(a, b.codes.first)
-      and not encloses(a, b)
-      and not encloses(b, a)
+      and clashes(a, b)
   }
 }
 
@@ -47,6 +60,7 @@ pub fn resolve(routes: [Route]) -> Steps<Route> {
     every code: Code { wins(result.at(code), routes, code) }
   }
 
+  claim if succeeds { has_no_clash(routes) }
   claim if fails Flaw(flaw) { is_real(flaw, routes) }
 
   sweep(routes.sorted_by(route => (route.codes.first, -route.codes.last)))
@@ -76,6 +90,7 @@ fn sweep(routes: [Route]) -> Steps<Route> {
     every code: Code { wins(result.at(code), routes, code) }
   }
 
+  claim if succeeds { has_no_clash(routes) }
   claim if fails Flaw(flaw) { is_real(flaw, routes) }
 
   if routes.is_empty() { fail Flaw.gap(Range { first: 0, last: codes.count - 1 }) }
@@ -85,6 +100,7 @@ fn sweep(routes: [Route]) -> Steps<Route> {
   while code < codes.count {
     invariant is_nest(around, routes, next, code)
     invariant every i in 0..routes.size { (i < next) == (routes[i].codes.first < code) }
+    invariant has_no_clash(routes[..next])
     invariant code == 0 or winners.last_change() < code
     invariant every done: Code {
       if done < code { wins(winners.at(done), routes, done) }
@@ -98,6 +114,7 @@ fn sweep(routes: [Route]) -> Steps<Route> {
 
     while routes.get(next) is some(route) and route.codes.first == code {
       invariant is_nest(around, routes, next, code)
+      invariant has_no_clash(routes[..next])
       invariant every i in 0..next { routes[i].codes.first <= code }
       invariant every i in next..routes.size { routes[i].codes.first >= code }
       invariant if around.last() is some(top) { routes[top].codes.last >= code }
