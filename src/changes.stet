@@ -22,6 +22,7 @@ spec fn has_changed(before: Routing, after: Routing, code: Code) -> Bool {
 }
 
 // Whether `periods` has every minute at which the timelines differ and no other, with its chutes.
+// They're in order, no minute is in two, and two that touch can't be joined.
 spec fn describes(periods: [Span<Move>], before: Timeline, after: Timeline) -> Bool {
   (every period in periods {
     period.first <= period.last < night.length
@@ -30,9 +31,10 @@ spec fn describes(periods: [Span<Move>], before: Timeline, after: Timeline) -> B
         period.value == Move { from: before.at(arrival), to: after.at(arrival) }
       }
   })
-    and every arrival: Minute {
+    and (every arrival: Minute {
       before.at(arrival) == after.at(arrival) or any period in periods { period.has(arrival) }
-    }
+    })
+    and steps.is_condensed(periods)
 }
 
 fn move(from: Chute, to: Chute) -> Move? {
@@ -97,12 +99,7 @@ pub fn compare(before: Routing, after: Routing) -> List<Change> {
   }
 
   // The ranges are in order, no code is in two, and two that touch can't be joined.
-  claim every i in 0..result.size {
-    every j in i + 1..result.size {
-      result[i].last < result[j].first
-        and (result[i].last + 1 < result[j].first or result[i].value != result[j].value)
-    }
-  }
+  claim steps.is_condensed(result)
 
   express = compare_service(before, after, :express)
   standard = compare_service(before, after, :standard)

@@ -22,6 +22,16 @@ pub data Span<T> { first: Position, last: Position, value: T }
 
 pub fn Span.has(self, position: Int) -> Bool { @first <= position <= @last }
 
+// Whether the spans are in order, no position is in two, and two that touch can't be joined.
+pub spec fn is_condensed<T: Equal>(spans: [Span<T>]) -> Bool {
+  every i in 0..spans.size {
+    every j in i + 1..spans.size {
+      spans[i].last < spans[j].first
+        and (spans[i].last + 1 < spans[j].first or spans[i].value != spans[j].value)
+    }
+  }
+}
+
 pub fn constant<T: Equal + Copy>(take value: T) -> Steps<T> {
   claim every position: Position { result.at(position) == old value }
   claim result.last_change() == 0
