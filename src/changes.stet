@@ -37,6 +37,21 @@ spec fn describes(periods: [Span<Move>], before: Timeline, after: Timeline) -> B
     and steps.is_condensed(periods)
 }
 
+// Whether a supervisor who looks up this code, service and time would find `expected`.
+pub spec fn says(
+  found: [Change],
+  code: Code,
+  service: Service,
+  arrival: Minute,
+  expected: Move,
+) -> Bool {
+  any change in found {
+    change.has(code) and any period in change.value.of(service) {
+      period.has(arrival) and period.value == expected
+    }
+  }
+}
+
 fn move(from: Chute, to: Chute) -> Move? {
   if from == to { none } else { Move { from, to } }
 }
@@ -93,6 +108,20 @@ pub fn compare(before: Routing, after: Routing) -> List<Change> {
             before.timelines.of(service).at(code),
             after.timelines.of(service).at(code),
           )
+        }
+      }
+    }
+  }
+
+  // Looking a parcel up finds its two chutes if they differ, and otherwise finds nothing.
+  claim every code: Code {
+    every service: Service {
+      every arrival: Minute {
+        from = before.chute(code, service, arrival)
+        to = after.chute(code, service, arrival)
+        every listed: Move {
+          says(result, code, service, arrival, listed)
+            == (from != to and listed == Move { from, to })
         }
       }
     }

@@ -1,9 +1,10 @@
 import cli
 import io
 import printf
-import ./changes
+import ./changes { Change, Move }
+import ./codes { Code }
 import ./old_routine
-import ./parcels { Chute, Parcel }
+import ./parcels { Chute, Parcel, Routing }
 import ./plan { Plan }
 import ./report
 import ./table_file
@@ -46,6 +47,25 @@ fn sort_parcels(source: Parcels, choose: fn(Parcel) -> Chute) -> u8 {
   exit_code
 }
 
+fn find_changes(tonight: Plan) -> List<Change> {
+  // A parcel is listed just if `sort` would send it somewhere other than the old routine does, and
+  // then with both of those chutes. `actual` stands for what the routine does.
+  claim every actual: Routing {
+    every parcel: Parcel {
+      if old_routine.has_behaved_as(actual) and codes.parse(parcel.code) is some(code) {
+        every move: Move {
+          changes.says(result, code, parcel.service, parcel.arrival, move)
+            == (move.from == actual.chute(code, parcel.service, parcel.arrival)
+              and move.to == tonight.chute(parcel)
+              and move.from != move.to)
+        }
+      }
+    }
+  }
+
+  changes.compare(old_routine.survey(), tonight.routing())
+}
+
 fn run(command: Command) -> u8 {
   match command {
     :sort(file, source) => {
@@ -55,7 +75,7 @@ fn run(command: Command) -> u8 {
     :legacy(source) => sort_parcels(source, parcel => old_routine.chute(parcel))
     :compare(file) => {
       tonight = read_plan(file)
-      found = changes.compare(old_routine.survey(), tonight.routing())
+      found = find_changes(tonight)
       io.with_stdout(add => add(report.text(found, tonight)))
       0
     }
