@@ -15,6 +15,7 @@ pub fn from_clock(hour: Int, minute: Int) -> Minute? {
 
 // Returns the hour and the minute that a 24-hour clock shows.
 pub fn to_clock(minute: Minute) -> (Int, Int) {
+  claim 0 <= result.0 < 24 and 0 <= result.1 < 60
   claim from_clock(result.0, result.1) == minute
 
   since_midnight = (minute + noon) % length
@@ -29,8 +30,20 @@ pub proof fn runs_through_midnight(a: Minute, b: Minute) {
     == if is_a_evening == is_b_evening { to_clock(a) < to_clock(b) } else { is_a_evening }
 }
 
+// Whether `text` is what a 24-hour clock shows at `minute`, as HH:MM.
+spec fn spells(text: [u8], minute: Minute) -> Bool {
+  (hour, past) = to_clock(minute)
+  text is [a, b, ':', c, d]
+    and Int(a) - '0' == hour / 10
+    and Int(b) - '0' == hour % 10
+    and Int(c) - '0' == past / 10
+    and Int(d) - '0' == past % 10
+}
+
 // Reads HH:MM.
 pub fn parse(text: [u8]) -> Minute? {
+  claim every minute: Minute { (result == minute) == spells(text, minute) }
+
   if text.size != "HH:MM".size { return none }
   clock = try time.TimeOfDay.parse(text)
   from_clock(clock.hour, clock.minute)

@@ -5,6 +5,12 @@ import ./steps { Steps }
 
 pub type Service = express | standard | economy
 
+pub fn Service.parse(word: [u8]) -> Service? {
+  claim every service: Service { (result == service) == (word == service.name.bytes) }
+
+  Service.from_name(try word.utf8())
+}
+
 pub data ByService<T> { express: T, standard: T, economy: T }
 
 pub fn ByService.of(self, service: Service) -> read T {
@@ -55,11 +61,38 @@ pub table Unreadable | message: LogLine {
   arrival            | "the arrival time isn't HH:MM"
 }
 
+// Whether `line` has these three fields. Only the code can have a comma in it.
+spec fn has_fields(line: [u8], code: [u8], name: [u8], clock: [u8]) -> Bool {
+  line == code + "," + name + "," + clock and not name.has(',') and not clock.has(',')
+}
+
 // Reads CODE,SERVICE,HH:MM. It starts from the right, since a garbled code may have a comma in it.
 pub fn Parcel.parse(line: [u8]) -> Parcel {
+  claim if succeeds { line.count_of(',') >= 2 }
+
+  // A line is read just if it has a service and a time, whatever its code is, and no field is
+  // altered.
+  claim every code: List<u8> {
+    every name: List<u8> {
+      every clock: List<u8> {
+        if has_fields(line, code, name, clock) {
+          if Service.parse(name.trim()) is some(service)
+              and night.parse(clock.trim()) is some(arrival) {
+            succeeds
+              and result.code == code.trim()
+              and result.service == service
+              and result.arrival == arrival
+          } else {
+            fails
+          }
+        }
+      }
+    }
+  }
+
   (rest, some(clock)) = line.cut_last(',') else fail Unreadable.fields
   (code, some(name)) = rest.cut_last(',') else fail Unreadable.fields
-  service = Service.from_name(name.trim().utf8_lossy()) else fail Unreadable.service
+  service = Service.parse(name.trim()) else fail Unreadable.service
   arrival = night.parse(clock.trim()) else fail Unreadable.arrival
   Parcel { code: code.trim(), service, arrival }
 }
