@@ -17,20 +17,99 @@ type Draft {
   chutes_by_name: Map<Text, ChuteNumber> = Map(),
   routes: List<Route> = [],
 }
+  claim every name, number in @chutes_by_name {
+    @flights.get(number) is some(flight) and flight.name == name
+  }
+
+  claim every number, flight in @flights { @chutes_by_name.get(flight.name) == number }
+
+// The words of a line, before any comment.
+fn words_of(line: Str) -> List<Str> {
+  claim result == line.bytes.cut('#').0.word_list()
+
+  line.cut('#').0.words().list()
+}
+
+// Whether `words` are the line of this flight, which loads from chute `number`.
+spec fn spells_flight(words: [Str], number: ChuteNumber, flight: Flight) -> Bool {
+  words.size == 4
+    and words[0] == "flight"
+    and words[1] == flight.name
+    and words[2].parse_digits(10) == number
+    and night.parse(words[3]) == flight.closes
+}
+
+spec fn names_service(word: [u8], service: Service) -> Bool {
+  word == "all" or word.parts(',').has(service.name.bytes)
+}
+
+spec fn spells_route(words: [Str], route: Route, flights: Map<ChuteNumber, Flight>) -> Bool {
+  words.size == 3 + route.chutes.size
+    and words[0] == "route"
+    and Range.parse(words[1]) == route.codes
+    and (every service: Service {
+      route.services.has(service) == names_service(words[2], service)
+    })
+    and every at, number in route.chutes {
+      flights.get(number) is some(flight) and flight.name == words[3 + at]
+    }
+}
+
+// Whether these flights and routes are what `lines` say, with nothing left out and nothing added.
+spec fn spells(lines: [Str], flights: Map<ChuteNumber, Flight>, listed: [Route]) -> Bool {
+  (every at, line in lines { is_kept(words_of(line), at + 1, flights, listed) })
+    and (every number, flight in flights {
+      any line in lines { spells_flight(words_of(line), number, flight) }
+    })
+    and (every route in listed {
+      1 <= route.line <= lines.size
+        and spells_route(words_of(lines[route.line - 1]), route, flights)
+    })
+    and every i in 0..listed.size {
+      every j in i + 1..listed.size { listed[i].line < listed[j].line }
+    }
+}
+
+// Whether a line with these words is blank, or has its flight or its route.
+spec fn is_kept(
+  words: [Str],
+  line: Int,
+  flights: Map<ChuteNumber, Flight>,
+  listed: [Route],
+) -> Bool {
+  words.size == 0
+    or (any number, flight in flights { spells_flight(words, number, flight) })
+    or any route in listed { route.line == line }
+}
 
 fn invalid(take message: LogLine) -> Invalid { Invalid { message } }
 
 fn parse_chute(word: Str) -> ChuteNumber? { ChuteNumber.of(try word.parse_digits(10)) }
 
 fn parse_services(word: Str) -> List<Service> {
+  claim if succeeds {
+    every service: Service { result.has(service) == names_service(word, service) }
+  }
+
   if word == "all" { return Service.all }
   word.split(',').map(name => {
-    Service.from_name(name) else fail invalid("{name} isn't express, standard or economy")
+    Service.parse(name) else fail invalid("{name} isn't express, standard or economy")
   })
 }
 
 fn Draft.add_flight(edit self, words: [Str]) {
-  [name, chute, clock] = words else fail invalid("expected flight NAME CHUTE HH:MM")
+  proved require words.size > 0 and words[0] == "flight"
+  claim @routes == old @routes
+  claim every number, flight in old @flights { @flights.get(number) == flight }
+  claim every number, flight in @flights {
+    (old @flights).has(number) or spells_flight(words, number, flight)
+  }
+
+  claim if succeeds {
+    any number, flight in @flights { spells_flight(words, number, flight) }
+  }
+
+  [_, name, chute, clock] = words else fail invalid("expected flight NAME CHUTE HH:MM")
   number = parse_chute(chute) else fail invalid("{chute} isn't a chute number, from 1 up")
   closes = night.parse(clock) else fail invalid("{clock} isn't a time, as HH:MM")
   if @chutes_by_name.has(name) { fail invalid("there's already a flight named {name}") }
@@ -45,10 +124,19 @@ fn Draft.add_flight(edit self, words: [Str]) {
 }
 
 fn Draft.add_route(edit self, words: [Str], line: Int) {
-  [pattern, services, _, ..] = words else fail invalid("expected route CODES SERVICES FLIGHT...")
+  proved require words.size > 0 and words[0] == "route"
+  claim identical(@flights, old @flights)
+  claim if succeeds {
+    @routes.last() is some(route)
+      and @routes == old @routes + [route]
+      and route.line == line
+      and spells_route(words, route, @flights)
+  }
+
+  [_, pattern, services, _, ..] = words else fail invalid("expected route CODES SERVICES FLIGHT...")
   range = Range.parse(pattern)
     else fail invalid("{pattern} isn't a code, a prefix such as 4A*, or a range from low to high")
-  chutes: List<ChuteNumber> = words[2..].map(name => {
+  chutes: List<ChuteNumber> = words[3..].map(name => {
     @chutes_by_name.get(name) else fail invalid("no flight above this line is named {name}")
   })
 
@@ -56,11 +144,14 @@ fn Draft.add_route(edit self, words: [Str], line: Int) {
 }
 
 fn Draft.add_line(edit self, text: Str, line: Int) {
-  words = text.cut('#').0.words().list()
+  claim every number, flight in old @flights { @flights.get(number) == flight }
+  claim if succeeds { is_kept(words_of(text), line, @flights, @routes) }
+
+  words = words_of(text)
   match words {
     [] => {}
-    ["flight", ..] => @add_flight(words[1..])
-    ["route", ..] => @add_route(words[1..], line)
+    ["flight", ..] => @add_flight(words)
+    ["route", ..] => @add_route(words, line)
     else => fail invalid("expected a line that starts with flight or route")
   }
 }
@@ -78,9 +169,24 @@ fn explain(flawed: Flawed) -> LogLine {
 }
 
 pub fn parse(text: Str) -> Plan {
+  claim if succeeds { spells(text.lines(), result.flights, result.routes) }
+
   var draft = Draft {}
-  for index, line in text.trim_prefix("\u{feff}").lines() {
+  lines = text.lines()
+  for index, line in lines {
+    invariant spells(lines[..index], draft.flights, draft.routes)
+
+    spec earlier = draft
     draft.add_line(line, index + 1) catch e { fail invalid("line {index + 1}: {e.message}") }
+
+    // What was true of the earlier lines still is. Saying so keeps the proof quick.
+    prove every at in 0..index {
+      is_kept(words_of(lines[at]), at + 1, draft.flights, draft.routes)
+    }
+
+    prove every route in earlier.routes {
+      spells_route(words_of(lines[route.line - 1]), route, draft.flights)
+    }
   }
 
   Plan(take draft.flights, take draft.routes) catch flawed { fail invalid(explain(flawed)) }

@@ -31,3 +31,99 @@ test complaint {
   "route * express A"                  => "no route covers 10000-ZZ999 for standard"
   "route 0Z000-ZZ999 all A"            => "lines 2 and 3 both cover 0Z000-0Z999 for express, and neither is an exception within the other"
 }
+
+// Tables are drawn from a few patterns, so that their routes often nest, cross and tie.
+table Pattern | text: Str     | first: Str | last: Str {
+  zero        | "0*"          | "00000"    | "0Z999"
+  four        | "4*"          | "40000"    | "4Z999"
+  lettered    | "4A*"         | "4A000"    | "4A999"
+  single      | "4A000"       | "4A000"    | "4A000"
+  digits      | "40000-49999" | "40000"    | "49999"
+  low         | "00000-4A000" | "00000"    | "4A000"
+  high        | "4A000-ZZ999" | "4A000"    | "ZZ999"
+}
+
+table Services | text: Str {
+  every_one    | "all"
+  express      | "express"
+  standard     | "standard"
+  slower       | "economy,standard"
+}
+
+// The old routine's number for hold is 99, but in a table that's a chute like any other.
+table Aircraft | chute: Int | closes: Str {
+  early        | 7          | "23:30"
+  late         | 99         | "01:30"
+  canceled     | 1          | "12:00"
+}
+
+data Rule { pattern: Pattern, services: Services, best: Aircraft, fallback: Aircraft }
+type Rules = List<Rule> where it.size <= 4
+
+const sample_codes: List<Text> = [
+  "00000", "0Z999", "10000", "3Z999", "40000", "49999", "4A000", "4A001", "4A999", "4B000", "4Z999",
+  "50000", "ZZ999",
+]
+
+const sample_times: List<Text> = ["12:00", "23:29", "23:30", "00:00", "01:29", "01:30", "11:59"]
+
+fn Rule.applies(self, code: Str, service: Service) -> Bool {
+  @pattern.first <= code <= @pattern.last
+    and (@services == :every_one or @services.text.contains(service.name))
+}
+
+// Whether two rules share a code, unless just one of them has codes that the other lacks.
+fn are_rivals(a: Rule, b: Rule, service: Service) -> Bool {
+  sample_codes.any(code => a.applies(code, service) and b.applies(code, service))
+    and sample_codes.any(code => a.applies(code, service) and not b.applies(code, service))
+      == sample_codes.any(code => b.applies(code, service) and not a.applies(code, service))
+}
+
+fn plain_chute(rules: [Rule], code: Str, service: Service, clock: Str) -> Text {
+  narrowest = rules
+    .filter(rule => rule.applies(code, service))
+    .min_by(rule => sample_codes.count(other => rule.applies(other, service)))
+  choices: List<Aircraft> = if narrowest is some(rule) {
+    [rule.best, rule.fallback]
+  } else {
+    [:early]
+  }
+
+  open = choices.first_where(
+    flight => sample_times.find(clock) is some(now) and sample_times[now + 1..].has(flight.closes)
+  )
+  if open is some(flight) { "chute {flight.chute}" } else { "hold" }
+}
+
+test "a table is refused or sorts parcels just as a plain model says" (rules: Rules) {
+  var text = "", has_clash = false
+  for flight in Aircraft.all {
+    text.add("flight {flight.name} {flight.chute} {flight.closes}\n")
+  }
+
+  for at, rule in rules {
+    text.add(
+      "route {rule.pattern.text} {rule.services.text} {rule.best.name} {rule.fallback.name}\n"
+    )
+    for other in rules[..at] {
+      if Service.all.any(service => are_rivals(rule, other, service)) { has_clash = true }
+    }
+  }
+
+  text.add("route * all early")
+  if has_clash {
+    expect parse(text) fails _
+    return
+  }
+
+  tonight = parse(text)
+  for code in sample_codes {
+    for service in Service.all {
+      for clock in sample_times {
+        parcel = "{code},{service.name},{clock}"
+        expect "{tonight.chute(parcels.Parcel.parse(parcel))}"
+          == plain_chute(rules, code, service, clock)
+      }
+    }
+  }
+}
