@@ -23,6 +23,7 @@ SERVICES = ["express", "standard", "economy"]
 NIGHT = [f"{hour % 24:02}:{minute:02}" for hour in range(12, 36) for minute in range(60)]
 OLD_CUTOFFS = ["23:30", "00:45", "01:30", "02:00", "03:30"]
 HAND, HOLD = 0, 99
+CHUTE_NAMES = {HAND: "hand", HOLD: "hold", **{chute: f"chute {chute}" for chute in range(1, HOLD)}}
 
 
 def build_old_routine():
@@ -56,6 +57,11 @@ def positions(pattern):
 
 def service_list(word):
     return SERVICES if word == "all" else word.split(",")
+
+
+def either_side(edges, count):
+    """Returns the positions just before and at each edge, along with the first and the last."""
+    return sorted({at % count for edge in edges | {0} for at in (edge - 1, edge)})
 
 
 def chute_number(text):
@@ -113,8 +119,7 @@ def check_compare(table):
     edges = {NIGHT.index(cutoff) for cutoff in OLD_CUTOFFS}
     edges |= {closes for _, closes in table.flights.values()}
     edges |= {edge for row in rows for edge in (row[2].start, row[2].stop)}
-    minutes = {minute % len(NIGHT) for edge in edges | {0} for minute in (edge - 1, edge)}
-    for service, minute in itertools.product(SERVICES, minutes):
+    for service, minute in itertools.product(SERVICES, either_side(edges, len(NIGHT))):
         chutes = old_chutes(service, minute)
         for codes, services, period, old, new in rows:
             if service in services and minute in period:
@@ -123,39 +128,88 @@ def check_compare(table):
         assert chutes == table.chutes(service, minute), (table.path, service, NIGHT[minute])
 
 
-def check_sort(table, service, clock):
-    parcels = [f"{code},{service},{clock}" for code in CODES]
-    chutes = table.chutes(service, NIGHT.index(clock))
-    expected = [
-        f"{parcel} -> {'hold' if chute == HOLD else f'chute {chute}'}"
-        for parcel, chute in zip(parcels, chutes)
-    ]
-    assert run("sort", table.path, text="\n".join(parcels)).splitlines() == expected
+def check_sorted(command, chutes_at, codes_at):
+    """Sorts the codes that are listed for each service and minute, and checks every line."""
+    parcels, expected = [], []
+    for (service, minute), codes in codes_at.items():
+        chutes, rest = chutes_at(service, minute), f",{service},{NIGHT[minute]}"
+        parcels += [CODES[code] + rest for code in codes]
+        expected += [f"{CODES[code]}{rest} -> {CHUTE_NAMES[chutes[code]]}" for code in codes]
+    printed = run(*command, text="\n".join(parcels)).splitlines()
+    assert printed == expected, (command, next(p for p in zip(printed, expected) if p[0] != p[1]))
 
 
-def random_table(seed):
-    """Writes a table of nested ranges, in no particular order."""
+def deal_codes(minutes):
+    """Gives every code one of the minutes, for each service."""
+    return {
+        (service, minute): range((turn + shift) % len(minutes), len(CODES), len(minutes))
+        for shift, service in enumerate(SERVICES)
+        for turn, minute in enumerate(minutes)
+    }
+
+
+def check_sort(table):
+    command = ["sort", table.path]
+    minutes = either_side({closes for _, closes in table.flights.values()}, len(NIGHT))
+    check_sorted(command, table.chutes, {("express", NIGHT.index("00:45")): range(len(CODES))})
+    check_sorted(command, table.chutes, deal_codes(minutes))
+
+    # Chutes only change where a route ends or a flight closes, so try all those combinations.
+    ends = {end for codes, _, _ in table.routes for end in (codes.start, codes.stop)}
+    codes = either_side(ends, len(CODES))
+    check_sorted(command, table.chutes, dict.fromkeys(itertools.product(SERVICES, minutes), codes))
+
+
+def check_legacy():
+    minutes = either_side({NIGHT.index(cutoff) for cutoff in OLD_CUTOFFS}, len(NIGHT))
+    check_sorted(["legacy"], old_chutes, deal_codes(minutes))
+
+
+def nested_ranges(rng, first, last, depth):
+    yield f"{CODES[first]}-{CODES[last]}"
+    if depth > 0 and last - first > 4:
+        cuts = [first, *sorted(rng.sample(range(first + 1, last + 1), 4)), last + 1]
+        for start, stop in rng.sample(list(zip(cuts, cuts[1:])), 3):
+            yield from nested_ranges(rng, start, stop - 1, depth - 1)
+
+
+def nested_prefixes(rng, prefix):
+    """Yields prefixes of every length, with ranges and single codes among them."""
+    if len(prefix) == 5:
+        yield prefix + rng.choice(["", "*"])
+        return
+
+    yield prefix + "*"
+    symbols = SYMBOLS if len(prefix) < 2 else string.digits
+    low, high = sorted(rng.sample(symbols[1:], 2))
+    yield f"{CODES[positions(prefix + low + '*')[0]]}-{CODES[positions(prefix + high + '*')[-1]]}"
+    for symbol in sorted({"0", "9", symbols[-1], low}):
+        yield from nested_prefixes(rng, prefix + symbol)
+
+
+def random_table(seed, draw_patterns):
+    """Writes a table in no particular order. The first pattern that's drawn covers every code."""
     rng = random.Random(seed)
     names = [f"F{chute}" for chute in range(1, 9)]
     closings = OLD_CUTOFFS + ["12:00", "11:59"] + rng.sample(NIGHT, 4)
     flights = [f"flight {name} {name[1:]} {rng.choice(closings)}" for name in names]
     routes = []
-
-    def add_routes(first, last, services, depth):
+    for pattern in draw_patterns(rng):
+        services = rng.choice(["all", *SERVICES, "economy,express"]) if routes else "all"
         choices = " ".join(rng.choices(names, k=rng.randint(1, 4)))
-        routes.append(f"route {CODES[first]}-{CODES[last]} {services} {choices}")
-        if depth > 0 and last - first > 4:
-            cuts = [first, *sorted(rng.sample(range(first + 1, last + 1), 4)), last + 1]
-            for start, stop in rng.sample(list(zip(cuts, cuts[1:])), 3):
-                add_routes(start, stop - 1, rng.choice(["all", *SERVICES]), depth - 1)
+        routes.append(f"route {pattern} {services} {choices}")
 
-    add_routes(0, len(CODES) - 1, "all", 5)
     rng.shuffle(routes)
     path = Path(f"random{seed}.table")
     path.write_text("\n".join(flights + routes))
     return Table(path)
 
 
-for table in [Table(PROJECT / "hub.table"), random_table(1), random_table(2)]:
+check_legacy()
+for table in [
+    Table(PROJECT / "hub.table"),
+    *(random_table(seed, lambda rng: nested_ranges(rng, 0, len(CODES) - 1, 5)) for seed in (1, 2)),
+    *(random_table(seed, lambda rng: nested_prefixes(rng, "")) for seed in (3, 4)),
+]:
     check_compare(table)
-    check_sort(table, "express", "00:45")
+    check_sort(table)
