@@ -1,6 +1,6 @@
 #!/bin/sh
 # The comparison only runs the C routine at noon and at its cutoffs. This checks that its answers
-# change at no other minute, for every number that it can read a code as.
+# change at no other minute, for every valid code. The proof of the comparison assumes that.
 set -eu
 legacy=$(dirname "$0")/../legacy
 
@@ -22,9 +22,10 @@ int main(void) {
     may_change[minute] = is_turning_point(clock[minute]);
   }
 
-  for (int number = 0; number <= 99999; number++) {
+  const char *symbols = "0123456789ABCDEFGHIJKLMNOPQRSTUVWXYZ";
+  for (int number = 0; number < 36 * 36 * 1000; number++) {
     char code[6];
-    snprintf(code, sizeof code, "%05d", number);
+    snprintf(code, sizeof code, "%c%c%03d", symbols[number / 36000], symbols[number / 1000 % 36], number % 1000);
     for (int service = SERVICE_EXPRESS; service <= SERVICE_ECONOMY; service++) {
       int before = -1;
       for (int minute = 0; minute < 1440; minute++) {

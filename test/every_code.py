@@ -64,10 +64,6 @@ def either_side(edges, count):
     return sorted({at % count for edge in edges | {0} for at in (edge - 1, edge)})
 
 
-def chute_number(text):
-    return {"hand": HAND, "hold": HOLD}.get(text) if text[0] == "h" else int(text.split()[1])
-
-
 class Table:
     def __init__(self, path):
         self.path, self.flights, self.routes = path, {}, []
@@ -94,8 +90,11 @@ def run(*arguments, text=""):
     return subprocess.run(command, input=text, stdout=subprocess.PIPE, text=True, check=True).stdout
 
 
-def read_report(text):
+def read_report(text, flights):
     """Returns the summary, the ranges, and rows of (codes, services, minutes, old, new)."""
+    old_numbers = {name: chute for chute, name in CHUTE_NAMES.items()}
+    new_numbers = {f"chute {chute} ({name})": chute for name, (chute, _) in flights.items()}
+    new_numbers["hold"] = HOLD
     summary, _, _headings, *lines = text.splitlines()
     ranges, rows = [], []
     for line in filter(None, lines):
@@ -106,15 +105,17 @@ def read_report(text):
         if labels:
             services = service_list(labels[-1])
         minutes = range(NIGHT.index(times[:5]), NIGHT.index(times[6:]) + 1)
-        rows.append((ranges[-1], services, minutes, chute_number(old), chute_number(new)))
+        rows.append((ranges[-1], services, minutes, old_numbers[old], new_numbers[new]))
     return summary, ranges, rows
 
 
 def check_compare(table):
     """Making the reported changes to the old chutes has to give the new ones, and each is real."""
-    summary, ranges, rows = read_report(run("compare", table.path))
+    summary, ranges, rows = read_report(run("compare", table.path), table.flights)
     assert all(a.stop <= b.start for a, b in zip(ranges, ranges[1:]))
-    assert summary.startswith(f"{sum(map(len, ranges)):,} of {len(CODES):,} codes")
+    share = f"{sum(map(len, ranges)):,} of {len(CODES):,} codes"
+    assert summary == f"{share} would go down a different chute, in {len(ranges):,} ranges."
+    assert all(len(codes) > 0 and len(period) > 0 for codes, _, period, _, _ in rows)
 
     edges = {NIGHT.index(cutoff) for cutoff in OLD_CUTOFFS}
     edges |= {closes for _, closes in table.flights.values()}
