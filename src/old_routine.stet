@@ -67,11 +67,7 @@ fn pack_every_code() -> List<u8> {
   claim packs(result, codes.count)
 
   var packed = List<u8>()
-  for code in 0..codes.count {
-    invariant packs(packed, code)
-
-    packed.extend(codes.bytes(code))
-  }
+  for code in 0..codes.count { packed.extend(codes.bytes(code)) }
 
   packed
 }

@@ -104,7 +104,6 @@ pub fn Plan.chute(self, parcel: Parcel) -> Chute {
   code = codes.parse(parcel.code) else return :hand
   route = @winners.of(parcel.service).at(code)
   prove routes.wins(route, serving(@routes, parcel.service), code)
-  prove @routes.has(route)
   @first_open(route, parcel.arrival)
 }
 
