@@ -56,6 +56,8 @@ pub spec fn is_real(flaw: Flaw, routes: [Route]) -> Bool {
 
 // Returns the narrowest route for every code.
 pub fn resolve(routes: [Route]) -> Steps<Route> {
+  claim never panics
+  claim terminates
   claim if succeeds {
     every code: Code { wins(result.at(code), routes, code) }
   }
