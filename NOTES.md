@@ -23,6 +23,8 @@ SPEC.md is a brief, so these were decided without the owner.
 4. A parcel isn't held, or sent to a fallback, while an earlier choice of its rule is still open.
 5. The reported ranges contain all the changed codes and no others.
 6. What the report says about a range is true of every code in it, at every minute that it names.
+7. A prefix covers exactly the codes that start with it, and a range exactly those between its ends.
+8. A table with a gap or a clash is refused, even if a narrower route covers all of the overlap.
 
 ## Other rules that a user would notice
 - A parcel whose service or time can't be read goes to hand sorting, with a message, and the rest are

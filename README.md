@@ -56,24 +56,50 @@ For each service, a route that lies inside another is an exception to it, wherev
 is refused if two routes overlap in any other way, or if it leaves a code with no route.
 
 ## What's proved
-These hold for every table, from the flights and routes that were read from it:
+The proofs hold for every table and parcel. Each says what happens if a step finishes. That it does
+finish, without a crash, is proved for choosing each code's route, choosing a parcel's chute and
+condensing the differences, and only tested for the rest.
 
+**Reading**
+- A prefix covers exactly the codes that start with it, a range exactly those between its ends as
+  text, and a single code only itself. A pattern is rejected only if no code matches it. No two codes
+  are read as the same one.
+- If a table is accepted, its flights and routes are just those that its lines spell out, with their
+  chutes, closing times, codes, services and order of preference. No two flights share a chute or a
+  name. That every well-written line is accepted is only tested.
+- A parcel's line is read exactly when it has a service and an HH:MM time, and no field is altered
+  beyond trimming its spaces.
+
+**Sorting**
 - Every valid code gets exactly one chute, for each service and at every minute. That's the first
   open flight of its narrowest route, or hold if they've all closed.
-- Malformed codes go to hand sorting, and valid ones don't. No two codes are read as the same one.
+- Malformed codes go to hand sorting, and valid ones on a readable line don't.
 - A parcel is never sent to a flight that has closed, on either side of midnight.
-- A gap or a clash that a table is refused for is a real one.
-- The ranges contain all the codes whose chute differs from the old routine's surveyed answers, and
-  no others. Each range's times and chutes are right for every code in it. The ranges are in order,
-  and two that touch have different changes.
-- The comparison uses the same chutes for the table as `sort` does.
+- Routes are refused exactly when they have a gap or a clash, even a clash that a narrower route
+  hides, and the one that's found is real.
+
+**Comparing**
+- The survey keeps each answer of the C routine at the right code, service and minute.
+- A parcel with a valid code is listed exactly when `sort` would send it somewhere other than the C
+  routine does, and then with both of those chutes. So the ranges contain all the changed codes and no
+  others, and what a range says is right for every code in it.
+- The ranges are in order and don't overlap, and two that touch have different changes. The same goes
+  for the times that a range has for each service.
+
+No proof can see into C. The first two points on comparing assume that the routine's answer depends
+only on the code, service and time, and changes only at noon and at the cutoffs that it lists.
 
 ## What's only tested
-- Reading the table, its prefixes and ranges, and the parcels' lines, and printing the results.
-  test/every_code.py checks what `sort` and `compare` print against a separate model, on all
-  1,296,000 codes and three tables.
-- The C routine, and the survey that runs it on every code, for each service, at noon and at each of
-  its cutoffs. test/cutoffs.sh checks that its answers change at no other minute. The routine runs in
-  a sandbox, and that it gives one answer for each code is checked on every call.
-- Size. Comparing hub.table takes half a second. A table with a route for each of the 1,296,000 codes
-  (test/largest.sh) takes about 6 seconds and 2 GB.
+- The C routine, the glue that calls it, and reading its 0 and 99 as hand and hold. test/cutoffs.sh
+  checks the assumption about cutoffs, on every code, service and minute.
+- The commands around the proved parts: reading files, passing each line on, sending an unreadable
+  one to hand sorting, printing, messages and exit codes. The proofs stop before anything is printed.
+  test/every_code.py checks the output against a separate model, on all 1,296,000 codes and for each
+  service. It runs `legacy`, and runs `sort` and `compare` on hub.table, two tables of ranges and two
+  of prefixes. Its times are those on either side of each cutoff.
+- Size. Comparing hub.table takes under half a second. A table with a route for each of the 1,296,000
+  codes (test/largest.sh) takes about 6 seconds and 2 GB.
+
+## What's checked as it runs
+The C routine runs in a sandbox. The survey stops unless it gives one answer for each code, and its
+cutoffs are clock times.
