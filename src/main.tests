@@ -1,4 +1,5 @@
-// These tests run the real main on a simulated machine.
+// Most of these tests run the real main on a simulated machine.
+import system { FakeStdin, FakeStdout }
 import server/scenarios { CommandResult, run_command, write_file }
 
 const hub_table: Str = embed "../hub.table"
@@ -89,4 +90,22 @@ test "compare finds the codes with a leading zero or a letter that the routine m
         + "03000-04999 05000-06999 07000-09999 0A000-0Z999 3A000-3Z999 4A000-4Z999 5A000-5Z999 "
         + "6A000-6Z999 7A000-7Z999 8A000-8Z999 9A000-9Z999 A0000-PZ999 Q0000-QZ999 R0000-ZZ999"
   })
+}
+
+// What a scanner may have sent by the time that the belt pauses.
+table Scan   | text: Str {
+  parcel     | "04123,express,23:10\n"
+  unreadable | "04123\n"
+  blank      | "\r\n"
+  unfinished | "04123,exp"
+}
+
+test "a lost answer stops the sorting, without waiting for another parcel" (later: List<Scan>)
+    with Stdin = FakeStdin.new([]), Stdout, Console = FakeStdout { lost: true } {
+  Stdin.input = concat([Scan.parcel.text, later.map(scan => scan.text).join("")])
+  Stdin.stays_open = each(false, true)
+  expect sort_parcels(Parcels { file: none }, _ => :hold) fails io.Error {
+    path: "standard output",
+    ..,
+  }
 }
