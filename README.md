@@ -38,6 +38,7 @@ In the report, each changed code is in one range, and the range's rows give ever
 arrival time at which its chute differs. Ranges of codes and of times include both ends.
 
 The exit code is 1 if a parcel's line couldn't be read, and 2 for a wrong command, table or file.
+If the output can't be written, as on a full disk, the command says so and stops at once, with 2.
 
 ## The table
 hub.table is a whole one.

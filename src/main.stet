@@ -28,13 +28,23 @@ fn read_plan(file: cli.File) -> Plan {
   }
 }
 
+// Printing doesn't report output that's lost, so this checks before it waits for more input.
+fn next_line(edit input: io.Reader) -> List<u8>? {
+  if not input.buffered().has('\n') and Stdout.flush() is :failed(reason) {
+    fail io.Error { path: "standard output", reason }
+  }
+
+  input.read_line()
+}
+
 // Prints each parcel with its chute, as it arrives. A line that can't be read doesn't stop the
 // belt. That parcel goes to hand sorting, and the exit code is 1.
 fn sort_parcels(source: Parcels, choose: fn(Parcel) -> Chute) -> u8 {
+  var input = io.reader_or_stdin(source.file?.path())
   var line_number = 0, exit_code: u8 = 0
-  io.reader_or_stdin(source.file?.path()).each_line(line => {
+  while next_line(edit input) is some(line) {
     line_number += 1
-    if line.trim().is_empty() { return }
+    if line.trim().is_empty() { continue }
 
     chute = choose(Parcel.parse(line)) catch problem {
       exit_code = io.report(1, "chutes: line {line_number}: {problem.message}")
@@ -42,7 +52,7 @@ fn sort_parcels(source: Parcels, choose: fn(Parcel) -> Chute) -> u8 {
     }
 
     Console.print("{printf.replace_control_chars(line.utf8_lossy())} -> {chute}")
-  })
+  }
 
   exit_code
 }
