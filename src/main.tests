@@ -66,6 +66,17 @@ test "a code that isn't even UTF-8 goes to hand sorting" with scenarios {
   })
 }
 
+test "parcels that run together on one line are reported" with scenarios {
+  // Many scanners end a line with CR alone, and `cat` joins files with nothing between them.
+  input = "04123,express,23:10{each("\r", "")}71230,economy,23:10\n"
+  with_tool(() => {
+    outcome = run_command(each("sort hub.table", "legacy"), input)
+    expect outcome.stdout.ends_with("71230,economy,23:10 -> hand\n")
+    expect outcome.stderr == "chutes: line 1: the line has the fields of more than one parcel\n"
+    expect outcome.exit_code == 1
+  })
+}
+
 test "no parcel is sorted by a table with a flaw" with scenarios {
   with_tool(() => {
     write_file("gap", "flight A 1 23:00\nroute 00001-ZZ999 all A\n")
