@@ -66,9 +66,16 @@ spec fn has_fields(line: [u8], code: [u8], name: [u8], clock: [u8]) -> Bool {
   line == code + "," + name + "," + clock and not name.has(',') and not clock.has(',')
 }
 
+spec fn has_enough_fields(text: [u8]) -> Bool { text.count_of(',') >= 2 }
+
 // Reads CODE,SERVICE,HH:MM. It starts from the right, since a garbled code may have a comma in it.
 pub fn Parcel.parse(line: [u8]) -> Parcel {
-  claim if succeeds { line.count_of(',') >= 2 }
+  claim if succeeds { has_enough_fields(line) }
+
+  // Two parcels that have run together, whatever is between them, are never taken for one.
+  claim every at in 0..line.size {
+    if has_enough_fields(line[..at]) and has_enough_fields(line[at..]) { fails }
+  }
 
   // A line is read just if it has a service and a time, whatever its code is, and no field is
   // altered.
