@@ -29,6 +29,8 @@ SPEC.md is a brief, so these were decided without the owner.
 ## Other rules that a user would notice
 - A parcel whose service or time can't be read goes to hand sorting, with a message, and the rest are
   still sorted. A malformed code alone is routine, and gets no message.
+- A line with four or more commas is taken for parcels that have run together. It goes to hand sorting
+  as a whole, with a message. One stray comma in a code just makes it malformed.
 - Blank lines among the parcels are skipped, and spaces around a field are ignored.
 - Each parcel's line is echoed with its chute, with control characters and invalid bytes replaced.
 - Each flight has a name and a chute of its own, and is declared above the routes that name it.

@@ -68,8 +68,9 @@ condensing the differences, and only tested for the rest.
 - If a table is accepted, its flights and routes are just those that its lines spell out, with their
   chutes, closing times, codes, services and order of preference. No two flights share a chute or a
   name. That every well-written line is accepted is only tested.
-- A parcel's line is read exactly when it has a service and an HH:MM time, and no field is altered
-  beyond trimming its spaces.
+- Two parcels that have run together on one line are never taken for one. A line with just one is
+  read exactly when it has a service and an HH:MM time, and no field is altered beyond trimming its
+  spaces.
 
 **Sorting**
 - Every valid code gets exactly one chute, for each service and at every minute. That's the first

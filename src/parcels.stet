@@ -57,6 +57,7 @@ pub data Parcel { code: [u8], service: Service, arrival: Minute }
 
 pub table Unreadable | message: LogLine {
   fields             | "expected CODE,SERVICE,HH:MM"
+  run_together       | "the line has the fields of more than one parcel"
   service            | "the service isn't express, standard or economy"
   arrival            | "the arrival time isn't HH:MM"
 }
@@ -77,12 +78,12 @@ pub fn Parcel.parse(line: [u8]) -> Parcel {
     if has_enough_fields(line[..at]) and has_enough_fields(line[at..]) { fails }
   }
 
-  // A line is read just if it has a service and a time, whatever its code is, and no field is
-  // altered.
+  // Any other line is read just if it has a service and a time, whatever its code is, and no field
+  // is altered.
   claim every code: List<u8> {
     every name: List<u8> {
       every clock: List<u8> {
-        if has_fields(line, code, name, clock) {
+        if has_fields(line, code, name, clock) and not has_enough_fields(code) {
           if Service.parse(name.trim()) is some(service)
               and night.parse(clock.trim()) is some(arrival) {
             succeeds
@@ -99,7 +100,16 @@ pub fn Parcel.parse(line: [u8]) -> Parcel {
 
   (rest, some(clock)) = line.cut_last(',') else fail Unreadable.fields
   (code, some(name)) = rest.cut_last(',') else fail Unreadable.fields
+  if code.count(byte => byte == ',') >= 2 { fail Unreadable.run_together }
   service = Service.parse(name.trim()) else fail Unreadable.service
   arrival = night.parse(clock.trim()) else fail Unreadable.arrival
+  prove line == code + "," + name + "," + clock
+  prove line.count_of(',') <= 3
+  prove every at in 0..line.size {
+    line[..at].count_of(',') + line[at..].count_of(',') == line.count_of(',')
+  } by {
+    prove line == line[..at] + line[at..]
+  }
+
   Parcel { code: code.trim(), service, arrival }
 }

@@ -9,6 +9,7 @@ test "a parcel's line is read, whatever its code is like" {
 
 test "an unreadable line says which part is wrong" {
   expect Parcel.parse(each("", "04123", "express,23:00")) fails :fields
+  expect Parcel.parse(each("04123,express,23:0004123,express,23:00", ",,,,")) fails :run_together
   expect Parcel.parse("04123,Express,23:00") fails :service
   expect Parcel.parse(concat(["04123,express", [0xff], ",23:00"])) fails :service
   expect Parcel.parse("04123,express,2300") fails :arrival
