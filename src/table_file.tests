@@ -32,6 +32,11 @@ test complaint {
   "route 0Z000-ZZ999 all A"            => "lines 2 and 3 both cover 0Z000-0Z999 for express, and neither is an exception within the other"
 }
 
+test "a route isn't lost in a comment that ends with CR alone" {
+  expect complaint("route * all A # the rest\rroute 4* all A")
+    == "line 3: the comment has a line break in it that isn't LF or CR LF"
+}
+
 // Tables are drawn from a few patterns, so that their routes often nest, cross and tie.
 table Pattern | text: Str     | first: Str | last: Str {
   zero        | "0*"          | "00000"    | "0Z999"
