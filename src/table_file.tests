@@ -37,6 +37,38 @@ test "a route isn't lost in a comment that ends with CR alone" {
     == "line 3: the comment has a line break in it that isn't LF or CR LF"
 }
 
+// All that Unicode counts as the end of a line, so an editor may show a new line after any of them.
+table Ending          | text: Str {
+  lf                  | "\n"
+  cr_lf               | "\r\n"
+  cr                  | "\r"
+  vertical_tab        | "\x0b"
+  form_feed           | "\x0c"
+  next_line           | "\u{85}"
+  line_separator      | "\u{2028}"
+  paragraph_separator | "\u{2029}"
+}
+
+table Comment | text: Str {
+  absent      | ""
+  empty       | "#"
+  worded      | " # Zürich, as in route #2 "
+}
+
+type LineEnds = List<(Comment, Ending)> where it.size <= 3
+
+test "however its lines end, a table is either refused or read in full" (ends: LineEnds) {
+  var text = "flight A 1 23:00\nroute * all A\n"
+  for at, (comment, ending) in ends { text.add("route {at}* all A{comment.text}{ending.text}") }
+
+  tonight = parse(text) catch _ {
+    expect ends.any(((_, ending)) => ending is not :lf | :cr_lf)
+    return
+  }
+
+  expect tonight.routes.size == 1 + ends.size
+}
+
 // Tables are drawn from a few patterns, so that their routes often nest, cross and tie.
 table Pattern | text: Str     | first: Str | last: Str {
   zero        | "0*"          | "00000"    | "0Z999"
