@@ -33,6 +33,7 @@ SPEC.md is a brief, so these were decided without the owner.
   as a whole, with a message. One stray comma in a code just makes it malformed.
 - Blank lines among the parcels are skipped, and spaces around a field are ignored.
 - Each parcel's line is echoed with its chute, with control characters and invalid bytes replaced.
+- A table is refused if a comment runs on past a line break other than LF or CR LF, such as CR alone.
 - Each flight has a name and a chute of its own, and is declared above the routes that name it.
 - A flight that closes at 12:00 is closed all night, which is how to cancel one.
 - A fallback may close before the flights ahead of it. It's then never used.

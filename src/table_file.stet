@@ -30,6 +30,13 @@ fn words_of(line: Str) -> List<Str> {
   line.cut('#').0.words().list()
 }
 
+// Whether a line's comment runs on past something that an editor may show as the end of a line.
+fn hides_a_line(line: Str) -> Bool {
+  comment = line.cut('#').1 else return false
+  comment.trim_end().chars
+    .any(c => c is '\r' | '\x0b' | '\x0c' | '\u{85}' | '\u{2028}' | '\u{2029}')
+}
+
 // Whether `words` are the line of this flight, which loads from chute `number`.
 spec fn spells_flight(words: [Str], number: ChuteNumber, flight: Flight) -> Bool {
   words.size == 4
@@ -146,6 +153,10 @@ fn Draft.add_route(edit self, words: [Str], line: Int) {
 fn Draft.add_line(edit self, text: Str, line: Int) {
   claim every number, flight in old @flights { @flights.get(number) == flight }
   claim if succeeds { is_kept(words_of(text), line, @flights, @routes) }
+
+  if hides_a_line(text) {
+    fail invalid("the comment has a line break in it that isn't LF or CR LF")
+  }
 
   words = words_of(text)
   match words {
