@@ -59,7 +59,8 @@ is refused if two routes overlap in any other way, or if it leaves a code with n
 ## What's proved
 The proofs hold for every table and parcel. Each says what happens if a step finishes. That it does
 finish, without a crash, is proved for choosing each code's route, choosing a parcel's chute and
-condensing the differences, and only tested for the rest.
+condensing the differences. It's also proved for listing a table's chutes for the comparison, apart
+from looking up each flight. It's only tested for the rest.
 
 **Reading**
 - A prefix covers exactly the codes that start with it, a range exactly those between its ends as

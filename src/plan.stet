@@ -128,6 +128,10 @@ fn Plan.timeline(self, route: Route) -> Timeline {
 }
 
 pub fn Plan.routing(self) -> Routing {
+  // The prover can't tell that `map` only passes on this plan's routes, whose flights all exist.
+  claim never panics except [Plan.closes]
+  claim terminates
+
   // The comparison sees just what sorting does.
   claim every parcel: Parcel {
     if codes.parse(parcel.code) is some(code) {
