@@ -15,6 +15,18 @@ SPEC.md is a brief, so these were decided without the owner.
   4A123. Small letters are malformed.
 - **What does the older routine do?** None was given, so legacy/ holds one that was written for this
   project, with the two faults that the spec names. They are kept on purpose.
+- **Should the report mention malformed codes?** It covers valid codes only. The older routine lets
+  some malformed ones fly, such as 4123, and the table sends them all to hand sorting. A supervisor
+  isn't told of that change. A line in the report could say so.
+- **Is it a change when a chute goes to another flight?** No. The comparison is by chute number, since
+  the older routine gives nothing else. So if two flights swap chutes and routes, none is reported.
+- **Is 99 a real chute?** The older routine answers 99 for hold, but a table may give chute 99 to a
+  flight, and the report then lists hold to chute 99 as a change. If 99 is the hold chute on the
+  floor, held parcels would reach that flight after it closes, and such a table should be refused.
+- **Does any scanner end its lines with CR alone?** Only LF or CR LF ends a line. So such parcels get
+  no answer until an LF or the end of the input, and are then reported as having run together.
+- **Should `sort` notice a change to the table?** It reads the table once. A flight that's canceled
+  during the night goes on getting parcels until `sort` is started again.
 
 ## Rules that must always hold
 1. Every valid code gets exactly one chute, for each service and at every time of night.
@@ -25,6 +37,7 @@ SPEC.md is a brief, so these were decided without the owner.
 6. What the report says about a range is true of every code in it, at every minute that it names.
 7. A prefix covers exactly the codes that start with it, and a range exactly those between its ends.
 8. A table with a gap or a clash is refused, even if a narrower route covers all of the overlap.
+9. No parcel, answer or line of a table is dropped without a message.
 
 ## Other rules that a user would notice
 - A parcel whose service or time can't be read goes to hand sorting, with a message, and the rest are
@@ -38,7 +51,4 @@ SPEC.md is a brief, so these were decided without the owner.
 - A flight that closes at 12:00 is closed all night, which is how to cancel one.
 - A fallback may close before the flights ahead of it. It's then never used.
 - An exception replaces the wider route whole. It doesn't fall back on that route's flights.
-- The comparison is by chute number, so giving a chute to another flight isn't reported as a change.
-- The comparison covers valid codes only. The older routine lets some malformed ones fly, such as 41,
-  and the table sends them all to hand sorting.
 - `compare` exits with 0 whether or not it finds changes.

@@ -68,16 +68,18 @@ from looking up each flight. It's only tested for the rest.
   are read as the same one.
 - If a table is accepted, its flights and routes are just those that its lines spell out, with their
   chutes, closing times, codes, services and order of preference. No two flights share a chute or a
-  name. That every well-written line is accepted is only tested.
+  name. That every well-written line is accepted, and that no comment hides the next line, are only
+  tested.
 - Two parcels that have run together on one line are never taken for one. A line with just one is
   read exactly when it has a service and an HH:MM time, and no field is altered beyond trimming its
   spaces.
 
-**Sorting**
+**Sorting by a table** (`legacy` makes none of these promises)
 - Every valid code gets exactly one chute, for each service and at every minute. That's the first
   open flight of its narrowest route, or hold if they've all closed.
 - Malformed codes go to hand sorting, and valid ones on a readable line don't.
-- A parcel is never sent to a flight that has closed, on either side of midnight.
+- A parcel is never sent to a flight that has closed that night, on either side of midnight. That
+  goes by the time on the parcel's line, and every flight opens again at 12:00.
 - Routes are refused exactly when they have a gap or a clash, even a clash that a narrower route
   hides, and the one that's found is real.
 
@@ -85,7 +87,7 @@ from looking up each flight. It's only tested for the rest.
 - The survey keeps each answer of the C routine at the right code, service and minute.
 - A parcel with a valid code is listed exactly when `sort` would send it somewhere other than the C
   routine does, and then with both of those chutes. So the ranges contain all the changed codes and no
-  others, and what a range says is right for every code in it.
+  others, and what a range says is right for every code in it. Malformed codes aren't compared.
 - The ranges are in order and don't overlap, and two that touch have different changes. The same goes
   for the times that a range has for each service.
 
