@@ -37,7 +37,7 @@ SPEC.md is a brief, so these were decided without the owner.
 6. What the report says about a range is true of every code in it, at every minute that it names.
 7. A prefix covers exactly the codes that start with it, and a range exactly those between its ends.
 8. A table with a gap or a clash is refused, even if a narrower route covers all of the overlap.
-9. No parcel, answer or line of a table is dropped without a message.
+9. No whole parcel, and no answer, is lost without a message.
 
 ## Other rules that a user would notice
 - A parcel whose service or time can't be read goes to hand sorting, with a message, and the rest are

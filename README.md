@@ -70,9 +70,9 @@ from looking up each flight. It's only tested for the rest.
   chutes, closing times, codes, services and order of preference. No two flights share a chute or a
   name. That every well-written line is accepted, and that no comment hides the next line, are only
   tested.
-- Two parcels that have run together on one line are never taken for one. A line with just one is
+- Two whole parcels that have run together on one line are never taken for one. Any other line is
   read exactly when it has a service and an HH:MM time, and no field is altered beyond trimming its
-  spaces.
+  spaces. So if a parcel is cut short and runs into the next, the two may pass for one malformed code.
 
 **Sorting by a table** (`legacy` makes none of these promises)
 - Every valid code gets exactly one chute, for each service and at every minute. That's the first
