@@ -34,6 +34,8 @@ A parcel is a line of `CODE,SERVICE,HH:MM`, from standard input or a file. A cod
 capital letters and then three digits. The service is express, standard or economy. A night runs
 from 12:00 to 11:59.
 
+`sort` reads the table once, when it starts. Restart it to take up an edit, such as a canceled flight.
+
 In the report, each changed code is in one range, and the range's rows give every service and
 arrival time at which its chute differs. Ranges of codes and of times include both ends.
 
