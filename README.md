@@ -42,6 +42,19 @@ arrival time at which its chute differs. Ranges of codes and of times include bo
 The exit code is 1 if a parcel's line couldn't be read, and 2 for a wrong command, table or file.
 If the output can't be written, as on a full disk, the command says so and stops at once, with 2.
 
+## What an edit does
+`compare TABLE --from OLD` compares with the table OLD, in place of the older routine. An answer has
+changed if its chute's number or its flight's name differs.
+
+    $ sed 's/00:45/01:15/' hub.table > tonight.table
+    $ tmp/main compare tonight.table --from hub.table | head -n 6
+    1,008,000 of 1,296,000 codes would get a different chute or flight, in 4 ranges.
+
+    Codes          Count  Services          Arriving     Old table       New table
+
+    70000-96699   78,700  express           00:45-01:14  chute 6 (LATE)  chute 4 (WEST)
+                          standard,economy  00:45-01:14  hold            chute 4 (WEST)
+
 ## The table
 hub.table is a whole one.
 

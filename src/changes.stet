@@ -1,38 +1,51 @@
-// Finds the codes that two routings send down different chutes.
+// Finds the codes that two routings send down different chutes, or to different flights.
 import ./codes { Code }
 import ./night { Minute }
-import ./parcels { ByService, Chute, Routing, Service, Timeline }
+import ./parcels { ByService, Chute, ChuteNumber, Routing, Service, Timeline }
 import ./steps { Span, Steps }
 
 pub data Move { from: Chute, to: Chute }
 
-// The arrival times at which a code's chute differs, in order.
+// The chutes that the two sides give to different flights.
+pub type Reassigned = Set<ChuteNumber>
+
+// The arrival times at which a code's answer differs, in order.
 pub type Periods = List<Span<Move>>
 
 // A range of codes that all change in the same way.
 pub type Change = Span<ByService<Periods>>
 
-// Whether some parcel with this code would go down a different chute.
-spec fn has_changed(before: Routing, after: Routing, code: Code) -> Bool {
+spec fn differs(from: Chute, to: Chute, reassigned: Reassigned) -> Bool {
+  from != to or from is :aircraft(number) and reassigned.has(number)
+}
+
+// Whether some parcel with this code would get a different chute or flight.
+spec fn has_changed(before: Routing, after: Routing, reassigned: Reassigned, code: Code) -> Bool {
   any service: Service {
     any arrival: Minute {
-      before.chute(code, service, arrival) != after.chute(code, service, arrival)
+      differs(before.chute(code, service, arrival), after.chute(code, service, arrival), reassigned)
     }
   }
 }
 
 // Whether `periods` has every minute at which the timelines differ and no other, with its chutes.
 // They're in order, no minute is in two, and two that touch can't be joined.
-spec fn describes(periods: [Span<Move>], before: Timeline, after: Timeline) -> Bool {
+spec fn describes(
+  periods: [Span<Move>],
+  before: Timeline,
+  after: Timeline,
+  reassigned: Reassigned,
+) -> Bool {
   (every period in periods {
     period.first <= period.last < night.length
-      and period.value.from != period.value.to
+      and differs(period.value.from, period.value.to, reassigned)
       and every arrival in period.first..=period.last {
         period.value == Move { from: before.at(arrival), to: after.at(arrival) }
       }
   })
     and (every arrival: Minute {
-      before.at(arrival) == after.at(arrival) or any period in periods { period.has(arrival) }
+      not differs(before.at(arrival), after.at(arrival), reassigned)
+        or any period in periods { period.has(arrival) }
     })
     and steps.is_condensed(periods)
 }
@@ -52,26 +65,37 @@ pub spec fn says(
   }
 }
 
-fn move(from: Chute, to: Chute) -> Move? {
-  if from == to { none } else { Move { from, to } }
+fn move(from: Chute, to: Chute, reassigned: Reassigned) -> Move? {
+  is_reassigned = from is :aircraft(number) and reassigned.has(number)
+  if from == to and not is_reassigned { none } else { Move { from, to } }
 }
 
-fn compare_timelines(before: Timeline, after: Timeline) -> Periods {
-  claim describes(result, before, after)
+fn compare_timelines(before: Timeline, after: Timeline, reassigned: Reassigned) -> Periods {
+  claim describes(result, before, after, reassigned)
 
-  steps.spans(steps.combine(before, after, move), night.length)
+  steps.spans(steps.combine(before, after, (from, to) => move(from, to, reassigned)), night.length)
 }
 
-fn compare_service(before: Routing, after: Routing, service: Service) -> Steps<Periods> {
+fn compare_service(
+  before: Routing,
+  after: Routing,
+  reassigned: Reassigned,
+  service: Service,
+) -> Steps<Periods> {
   claim every code: Code {
     describes(
       result.at(code),
       before.timelines.of(service).at(code),
       after.timelines.of(service).at(code),
+      reassigned,
     )
   }
 
-  steps.combine(before.timelines.of(service), after.timelines.of(service), compare_timelines)
+  steps.combine(
+    before.timelines.of(service),
+    after.timelines.of(service),
+    (a, b) => compare_timelines(a, b, reassigned),
+  )
 }
 
 fn if_changed(express: Periods, standard: Periods, economy: Periods) -> ByService<Periods>? {
@@ -79,13 +103,13 @@ fn if_changed(express: Periods, standard: Periods, economy: Periods) -> ByServic
   ByService { express, standard, economy }
 }
 
-pub fn compare(before: Routing, after: Routing) -> List<Change> {
+pub fn compare(before: Routing, after: Routing, reassigned: Reassigned) -> List<Change> {
   claim never panics
   claim terminates
 
   // The ranges contain all the changed codes.
   claim every code: Code {
-    if has_changed(before, after, code) {
+    if has_changed(before, after, reassigned, code) {
       any change in result { change.has(code) }
     }
   }
@@ -94,7 +118,7 @@ pub fn compare(before: Routing, after: Routing) -> List<Change> {
   claim every change in result { change.first <= change.last < codes.count }
   claim every change in result {
     every code: Code {
-      if change.has(code) { has_changed(before, after, code) }
+      if change.has(code) { has_changed(before, after, reassigned, code) }
     }
   }
 
@@ -107,13 +131,14 @@ pub fn compare(before: Routing, after: Routing) -> List<Change> {
             change.value.of(service),
             before.timelines.of(service).at(code),
             after.timelines.of(service).at(code),
+            reassigned,
           )
         }
       }
     }
   }
 
-  // Looking a parcel up finds its two chutes if they differ, and otherwise finds nothing.
+  // Looking a parcel up finds its two chutes if its answer differs, and otherwise finds nothing.
   claim every code: Code {
     every service: Service {
       every arrival: Minute {
@@ -121,7 +146,7 @@ pub fn compare(before: Routing, after: Routing) -> List<Change> {
         to = after.chute(code, service, arrival)
         every listed: Move {
           says(result, code, service, arrival, listed)
-            == (from != to and listed == Move { from, to })
+            == (differs(from, to, reassigned) and listed == Move { from, to })
         }
       }
     }
@@ -130,31 +155,32 @@ pub fn compare(before: Routing, after: Routing) -> List<Change> {
   // The ranges are in order, no code is in two, and two that touch can't be joined.
   claim steps.is_condensed(result)
 
-  express = compare_service(before, after, :express)
-  standard = compare_service(before, after, :standard)
-  economy = compare_service(before, after, :economy)
+  express = compare_service(before, after, reassigned, :express)
+  standard = compare_service(before, after, reassigned, :standard)
+  economy = compare_service(before, after, reassigned, :economy)
   faster = steps.combine(express, standard, (a, b) => (a, b))
   changed = steps.combine(faster, economy, ((a, b), c) => if_changed(a, b, c))
   found = steps.spans(changed, codes.count)
 
   prove every change in found {
     every code: Code {
-      if change.has(code) { has_changed(before, after, code) }
+      if change.has(code) { has_changed(before, after, reassigned, code) }
     }
   } by {
-    shows_change(express.at(code), before, after, code, :express)
-    shows_change(standard.at(code), before, after, code, :standard)
-    shows_change(economy.at(code), before, after, code, :economy)
+    shows_change(express.at(code), before, after, reassigned, code, :express)
+    shows_change(standard.at(code), before, after, reassigned, code, :standard)
+    shows_change(economy.at(code), before, after, reassigned, code, :economy)
   }
 
   found
 }
 
-// The first minute of a period is one at which the code's chute differs.
+// The first minute of a period is one at which the code's answer differs.
 proof fn shows_change(
   periods: Periods,
   before: Routing,
   after: Routing,
+  reassigned: Reassigned,
   code: Code,
   service: Service,
 ) {
@@ -162,11 +188,12 @@ proof fn shows_change(
     periods,
     before.timelines.of(service).at(code),
     after.timelines.of(service).at(code),
+    reassigned,
   )
-  claim periods.is_empty() or has_changed(before, after, code)
+  claim periods.is_empty() or has_changed(before, after, reassigned, code)
 
   if periods.size > 0 {
-    prove before.chute(code, service, periods[0].first)
-      != after.chute(code, service, periods[0].first)
+    first = periods[0].first
+    prove differs(before.chute(code, service, first), after.chute(code, service, first), reassigned)
   }
 }

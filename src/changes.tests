@@ -27,8 +27,11 @@ fn plain_chute(grid: Grid, code: Code, arrival: Minute) -> Chute {
 test "the changes agree with comparing parcels one by one" (
   a: ByService<Grid>,
   b: ByService<Grid>,
+  is_first_reassigned: Bool,
 ) {
-  found = compare(routing(a), routing(b))
+  var reassigned: Reassigned = Set()
+  if is_first_reassigned { reassigned.add(1) }
+  found = compare(routing(a), routing(b), reassigned)
   for code in [0, 1, 2, 3, 4, codes.count - 1] {
     change = found.first_where(range => range.has(code))
     var has_moved = false
@@ -38,8 +41,9 @@ test "the changes agree with comparing parcels one by one" (
         to = plain_chute(b.of(service), code, arrival)
         periods = change.map(range => copy range.value.of(service)) else []
         reported = periods.filter(period => period.has(arrival)).map(period => period.value)
-        expect reported == if from == to { [] } else { [Move { from, to }] }
-        if from != to { has_moved = true }
+        is_change = from != to or is_first_reassigned and to == chute(:first)
+        expect reported == if is_change { [Move { from, to }] } else { [] }
+        if is_change { has_moved = true }
       }
     }
 
@@ -48,7 +52,7 @@ test "the changes agree with comparing parcels one by one" (
 }
 
 test "a routing doesn't differ from itself" (grids: ByService<Grid>) {
-  expect compare(routing(grids), routing(grids)).is_empty()
+  expect compare(routing(grids), routing(grids), Set()).is_empty()
 }
 
 test "codes that change in the same way are one range, even if they differ at other times" {
@@ -57,6 +61,6 @@ test "codes that change in the same way are one range, even if they differ at ot
   periods: Periods = [
     Span { first: 0, last: 0, value: Move { from: chute(:first), to: chute(:second) } },
   ]
-  expect compare(routing(by_service(_ => before)), routing(by_service(_ => after)))
+  expect compare(routing(by_service(_ => before)), routing(by_service(_ => after)), Set())
     == [Span { first: 0, last: 1, value: by_service(_ => periods) }]
 }

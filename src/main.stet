@@ -1,10 +1,9 @@
 import cli
 import io
 import printf
-import ./changes { Change, Move }
-import ./codes { Code }
+import ./baseline { Baseline }
 import ./old_routine
-import ./parcels { Chute, Parcel, Routing }
+import ./parcels { Chute, Parcel }
 import ./plan { Plan }
 import ./report
 import ./table_file
@@ -12,15 +11,23 @@ import ./table_file
 // Sends parcels down sorting chutes, by postal code, service and arrival time. Each parcel is a
 // line such as 04123,express,23:10.
 type Command =
-  | sort(table: cli.File, Parcels)  // sort parcels by a table
-  | legacy(Parcels)                 // sort parcels by the older C routine
-  | compare(table: cli.File)        // list the ranges of codes that a table would send elsewhere
+  // sort parcels by a table
+  | sort(table: cli.File, Parcels)
+  // sort parcels by the older C routine
+  | legacy(Parcels)
+  // list the ranges of codes that a table would send elsewhere [--from OLD]
+  | compare(table: cli.File, Comparison)
 
 // Parcels come from standard input if there's no file.
 data Parcels { file: cli.File? }
 
+data Comparison {
+  from: cli.File?,  // compare with the table OLD, in place of the older C routine
+}
+
 Command is cli.Cli
 Parcels is cli.Cli { file as "PARCELS" }
+Comparison is cli.Cli { from as "--from OLD" }
 
 fn read_plan(file: cli.File) -> Plan {
   table_file.parse(io.read_text(file.path())) catch table_file.Invalid(e) {
@@ -57,23 +64,17 @@ fn sort_parcels(source: Parcels, choose: fn(Parcel) -> Chute) -> u8 {
   exit_code
 }
 
-fn find_changes(tonight: Plan) -> List<Change> {
-  // A parcel is listed just if `sort` would send it somewhere other than the old routine does, and
-  // then with both of those chutes. `actual` stands for what the routine does.
-  claim every actual: Routing {
-    every parcel: Parcel {
-      if old_routine.has_behaved_as(actual) and codes.parse(parcel.code) is some(code) {
-        every move: Move {
-          changes.says(result, code, parcel.service, parcel.arrival, move)
-            == (move.from == actual.chute(code, parcel.service, parcel.arrival)
-              and move.to == tonight.chute(parcel)
-              and move.from != move.to)
-        }
-      }
-    }
+fn compare(table: cli.File, options: Comparison) -> u8 {
+  tonight = read_plan(table)
+  before: Baseline = if options.from is some(file) {
+    :old_table(read_plan(file))
+  } else {
+    :old_routine
   }
 
-  changes.compare(old_routine.survey(), tonight.routing())
+  found = before.find_changes(tonight)
+  io.with_stdout(add => add(report.text(found, before, tonight)))
+  0
 }
 
 fn run(command: Command) -> u8 {
@@ -83,12 +84,7 @@ fn run(command: Command) -> u8 {
       sort_parcels(source, parcel => tonight.chute(parcel))
     }
     :legacy(source) => sort_parcels(source, parcel => old_routine.chute(parcel))
-    :compare(file) => {
-      tonight = read_plan(file)
-      found = find_changes(tonight)
-      io.with_stdout(add => add(report.text(found, tonight)))
-      0
-    }
+    :compare(file, options) => compare(file, options)
   }
 }
 

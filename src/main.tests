@@ -103,6 +103,124 @@ test "compare finds the codes with a leading zero or a letter that the routine m
   })
 }
 
+const last_night = """
+  flight EAST 1 01:30
+  flight WEST 4 00:45
+  flight LATE 10 03:30
+  route * all EAST
+  route 7* express WEST LATE
+  route 7* standard,economy WEST
+  """
+
+// It gives the same answers as last_night.
+const tidied = """
+  # Tidied.
+  flight SPARE 9 04:00
+  flight LATE 10 03:30
+  flight WEST 4 00:45
+  flight EAST 1 01:30
+  route 70000-7Z999 all WEST
+  route 70000-74999 express WEST LATE
+  route 75000-7Z999 express WEST LATE
+  route 00000-6Z999 all EAST
+  route 80000-ZZ999 all EAST
+  """
+
+// Runs `compare new.table` with these options, on a machine that has these files.
+fn compare_with(options: Str, files: [(Str, Text)], check: fn(CommandResult)) {
+  with_tool(() => {
+    for (name, text) in files { write_file(name, text) }
+    check(run_command("compare new.table {options}"))
+  })
+}
+
+test "--from shows just what moving a closing time does" with scenarios {
+  files: List<(Str, Text)> = [
+    ("old.table", hub_table),
+    ("new.table", hub_table.replace("00:45", "01:15")),
+  ]
+  expected = """
+    1,008,000 of 1,296,000 codes would get a different chute or flight, in 4 ranges.
+
+    Codes          Count  Services          Arriving     Old table       New table
+
+    70000-96699   78,700  express           00:45-01:14  chute 6 (LATE)  chute 4 (WEST)
+                          standard,economy  00:45-01:14  hold            chute 4 (WEST)
+
+    96700-96999      300  express           00:45-01:14  chute 6 (LATE)  chute 4 (WEST)
+                          standard          00:45-01:14  hold            chute 4 (WEST)
+
+    97000-PZ999  605,000  express           00:45-01:14  chute 6 (LATE)  chute 4 (WEST)
+                          standard,economy  00:45-01:14  hold            chute 4 (WEST)
+
+    R0000-ZZ999  324,000  express           00:45-01:14  chute 6 (LATE)  chute 4 (WEST)
+                          standard,economy  00:45-01:14  hold            chute 4 (WEST)
+
+    """
+  compare_with("--from old.table", files, outcome => {
+    expect outcome == CommandResult { stdout: expected }
+  })
+}
+
+test "a chute that's given to another flight is a change, and so is a flight's new chute"
+    with scenarios {
+  files: List<(Str, Text)> = [
+    (
+      "old.table",
+      "flight EAST 1 01:30\nflight WEST 4 01:30\nroute * all EAST\nroute 7* all WEST\n",
+    ),
+    (
+      "new.table",
+      "flight WEST 1 01:30\nflight EAST 4 01:30\nroute * all WEST\nroute 7* all EAST\nroute 75* all WEST\n",
+    ),
+  ]
+  expected = """
+    1,296,000 of 1,296,000 codes would get a different chute or flight, in 5 ranges.
+
+    Codes            Count  Services  Arriving     Old table       New table
+
+    00000-6Z999    252,000  all       12:00-01:29  chute 1 (EAST)  chute 1 (WEST)
+
+    70000-74999      5,000  all       12:00-01:29  chute 4 (WEST)  chute 4 (EAST)
+
+    75000-75999      1,000  all       12:00-01:29  chute 4 (WEST)  chute 1 (WEST)
+
+    76000-7Z999     30,000  all       12:00-01:29  chute 4 (WEST)  chute 4 (EAST)
+
+    80000-ZZ999  1,008,000  all       12:00-01:29  chute 1 (EAST)  chute 1 (WEST)
+
+    """
+  compare_with("--from old.table", files, outcome => {
+    expect outcome == CommandResult { stdout: expected }
+  })
+}
+
+test "an edit that alters no answer is no change, even if it renames a flight that's never used"
+    with scenarios {
+  files: List<(Str, Text)> = [
+    ("old.table", last_night + "\nflight IDLE 9 04:00"),
+    ("new.table", tidied),
+  ]
+  expected = "0 of 1,296,000 codes would get a different chute or flight, in 0 ranges.\n"
+  compare_with("--from old.table", files, outcome => {
+    expect outcome == CommandResult { stdout: expected }
+  })
+}
+
+test "an old table that's flawed or missing is refused by name" with scenarios {
+  files: List<(Str, Text)> = [
+    ("old.table", "flight EAST 1 01:30\nroute 00001-ZZ999 all EAST\n"),
+    ("new.table", last_night),
+  ]
+  (name, stderr) = each(
+    ("old.table", "chutes: old.table: no route covers 00000 for express\n"),
+    ("x", "chutes: \"x\": no such file or folder\n"),
+  )
+  compare_with("--from {name}", files, outcome => {
+    expect outcome == CommandResult { exit_code: 2, stderr }
+  })
+}
+
 // What a scanner may have sent by the time that the belt pauses.
 table Scan   | text: Str {
   parcel     | "04123,express,23:10\n"

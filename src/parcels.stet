@@ -42,6 +42,15 @@ pub Chute is Shown {
   }
 }
 
+// A chute, with the name of its flight if it's known to have one.
+pub data Destination { chute: Chute, flight: Text? }
+
+pub Destination is Shown {
+  fn text(self) -> Text {
+    if @flight is some(name) { "{@chute} ({name})" } else { "{@chute}" }
+  }
+}
+
 // A chute for each minute of the night.
 pub type Timeline = Steps<Chute>
 

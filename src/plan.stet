@@ -1,7 +1,9 @@
 // A night's flights and routes, which choose each parcel's chute.
 import ./codes { Code }
 import ./night { Minute }
-import ./parcels { ByService, Chute, ChuteNumber, Parcel, Routing, Service, Timeline, by_service }
+import ./parcels {
+  ByService, Chute, ChuteNumber, Destination, Parcel, Routing, Service, Timeline, by_service,
+}
 import ./routes { Flaw, Route }
 import ./steps { Steps }
 
@@ -105,6 +107,19 @@ pub fn Plan.chute(self, parcel: Parcel) -> Chute {
   route = @winners.of(parcel.service).at(code)
   prove routes.wins(route, serving(@routes, parcel.service), code)
   @first_open(route, parcel.arrival)
+}
+
+pub fn Plan.destination(self, chute: Chute) -> Destination {
+  claim result.chute == chute
+  claim every name: Text {
+    (result.flight == name)
+      == (chute is :aircraft(number)
+        and @flights.get(number) is some(flight)
+        and flight.name == name)
+  }
+
+  :aircraft(number) = chute else return Destination { chute, flight: none }
+  Destination { chute, flight: @flights.get(number)?.name }
 }
 
 fn Plan.timeline(self, route: Route) -> Timeline {

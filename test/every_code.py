@@ -48,6 +48,14 @@ def old_chutes(service, minute):
     return bytearray(chutes.raw)
 
 
+class Routine:
+    """The old side of a comparison, which names no flights."""
+    options, effect = [], "go down a different chute"
+    cutoffs = {NIGHT.index(cutoff) for cutoff in OLD_CUTOFFS}
+    labels = CHUTE_NAMES
+    chutes = staticmethod(old_chutes)
+
+
 def positions(pattern):
     if pattern.endswith("*"):
         prefix = pattern[:-1]
@@ -74,6 +82,10 @@ class Table:
             elif kind == "route":
                 self.routes.append((positions(words[0]), service_list(words[1]), words[2:]))
 
+        self.cutoffs = {closes for _, closes in self.flights.values()}
+        self.labels = {chute: f"chute {chute} ({name})" for name, (chute, _) in self.flights.items()}
+        self.labels |= {HAND: "hand", HOLD: "hold"}
+
     def chutes(self, service, minute):
         """Paints the routes from the widest to the narrowest."""
         chutes = bytearray(len(CODES))
@@ -85,16 +97,30 @@ class Table:
         return chutes
 
 
+class OldTable:
+    """The old side of a comparison. A chute whose flight isn't the new table's has 100 added."""
+    effect = "get a different chute or flight"
+
+    def __init__(self, old, new):
+        self.table, self.options, self.cutoffs = old, ["--from", old.path], old.cutoffs
+        self.numbers, self.labels = bytearray(256), {}
+        for chute, label in old.labels.items():
+            self.numbers[chute] = chute if new.labels.get(chute) == label else chute + 100
+            self.labels[self.numbers[chute]] = label
+
+    def chutes(self, service, minute):
+        return self.table.chutes(service, minute).translate(self.numbers)
+
+
 def run(*arguments, text=""):
     command = [os.environ["PROGRAM"], *arguments]
     return subprocess.run(command, input=text, stdout=subprocess.PIPE, text=True, check=True).stdout
 
 
-def read_report(text, flights):
+def read_report(text, before, table):
     """Returns the summary, the ranges, and rows of (codes, services, minutes, old, new)."""
-    old_numbers = {name: chute for chute, name in CHUTE_NAMES.items()}
-    new_numbers = {f"chute {chute} ({name})": chute for name, (chute, _) in flights.items()}
-    new_numbers["hold"] = HOLD
+    old_numbers = {name: chute for chute, name in before.labels.items()}
+    new_numbers = {name: chute for chute, name in table.labels.items()}
     summary, _, _headings, *lines = text.splitlines()
     ranges, rows = [], []
     for line in filter(None, lines):
@@ -109,19 +135,18 @@ def read_report(text, flights):
     return summary, ranges, rows
 
 
-def check_compare(table):
+def check_compare(before, table):
     """Making the reported changes to the old chutes has to give the new ones, and each is real."""
-    summary, ranges, rows = read_report(run("compare", table.path), table.flights)
+    summary, ranges, rows = read_report(run("compare", table.path, *before.options), before, table)
     assert all(a.stop <= b.start for a, b in zip(ranges, ranges[1:]))
     share = f"{sum(map(len, ranges)):,} of {len(CODES):,} codes"
-    assert summary == f"{share} would go down a different chute, in {len(ranges):,} ranges."
+    assert summary == f"{share} would {before.effect}, in {len(ranges):,} ranges."
     assert all(len(codes) > 0 and len(period) > 0 for codes, _, period, _, _ in rows)
 
-    edges = {NIGHT.index(cutoff) for cutoff in OLD_CUTOFFS}
-    edges |= {closes for _, closes in table.flights.values()}
+    edges = before.cutoffs | table.cutoffs
     edges |= {edge for row in rows for edge in (row[2].start, row[2].stop)}
     for service, minute in itertools.product(SERVICES, either_side(edges, len(NIGHT))):
-        chutes = old_chutes(service, minute)
+        chutes = before.chutes(service, minute)
         for codes, services, period, old, new in rows:
             if service in services and minute in period:
                 assert old != new and chutes.count(old, codes.start, codes.stop) == len(codes)
@@ -151,7 +176,7 @@ def deal_codes(minutes):
 
 def check_sort(table):
     command = ["sort", table.path]
-    minutes = either_side({closes for _, closes in table.flights.values()}, len(NIGHT))
+    minutes = either_side(table.cutoffs, len(NIGHT))
     check_sorted(command, table.chutes, {("express", NIGHT.index("00:45")): range(len(CODES))})
     check_sorted(command, table.chutes, deal_codes(minutes))
 
@@ -162,7 +187,7 @@ def check_sort(table):
 
 
 def check_legacy():
-    minutes = either_side({NIGHT.index(cutoff) for cutoff in OLD_CUTOFFS}, len(NIGHT))
+    minutes = either_side(Routine.cutoffs, len(NIGHT))
     check_sorted(["legacy"], old_chutes, deal_codes(minutes))
 
 
@@ -206,11 +231,31 @@ def random_table(seed, draw_patterns):
     return Table(path)
 
 
+def edited(table):
+    """Renames a flight, swaps the chutes of two, moves a closing time and drops some exceptions."""
+    rng = random.Random(table.path.name)
+    flights = {name: [chute, NIGHT[closes]] for name, (chute, closes) in table.flights.items()}
+    renamed, a, b, moved = rng.sample(sorted(flights), 4)
+    flights[a][0], flights[b][0] = flights[b][0], flights[a][0]
+    flights[moved][1] = rng.choice(NIGHT)
+    lines = [f"flight {name} {chute} {closes}" for name, (chute, closes) in flights.items()]
+    for codes, services, names in table.routes:
+        if len(codes) > 50_000 or rng.random() < 0.8:
+            pattern = f"{CODES[codes[0]]}-{CODES[codes[-1]]}"
+            lines.append(f"route {pattern} {','.join(services)} {' '.join(names)}")
+
+    path = Path(f"edited-{table.path.name}")
+    path.write_text(re.sub(rf"\b{renamed}\b", "STORM", "\n".join(lines)))
+    return Table(path)
+
+
 check_legacy()
 for table in [
     Table(PROJECT / "hub.table"),
     *(random_table(seed, lambda rng: nested_ranges(rng, 0, len(CODES) - 1, 5)) for seed in (1, 2)),
     *(random_table(seed, lambda rng: nested_prefixes(rng, "")) for seed in (3, 4)),
 ]:
-    check_compare(table)
+    tonight = edited(table)
+    check_compare(Routine, table)
+    check_compare(OldTable(table, tonight), tonight)
     check_sort(table)
