@@ -1,0 +1,201 @@
+"""A plain model of the program on all 1,296,000 codes, which every_code.py and edits.py share.
+
+The model has one byte for each code, which is its chute. It gets the old chutes by calling the C
+routine itself, and shares nothing with the program.
+"""
+import bisect
+import ctypes
+import itertools
+import os
+import random
+import re
+import string
+import subprocess
+from pathlib import Path
+
+PROJECT = Path(__file__).resolve().parent.parent
+SYMBOLS = string.digits + string.ascii_uppercase
+CODES = ["".join(code) for code in itertools.product(*[SYMBOLS] * 2, *[string.digits] * 3)]
+POSITION = {code: position for position, code in enumerate(CODES)}
+PACKED = "\0".join(CODES).encode()
+SERVICES = ["express", "standard", "economy"]
+NIGHT = [f"{hour % 24:02}:{minute:02}" for hour in range(12, 36) for minute in range(60)]
+OLD_CUTOFFS = ["23:30", "00:45", "01:30", "02:00", "03:30"]
+HAND, HOLD = 0, 99
+CHUTE_NAMES = {HAND: "hand", HOLD: "hold", **{chute: f"chute {chute}" for chute in range(1, HOLD)}}
+
+
+def build_old_routine():
+    Path("all.c").write_text("""
+        #include "chute.h"
+        void all(const char *codes, int count, int service, int hhmm, char *chutes) {
+          for (int i = 0; i < count; i++) chutes[i] = chute_for(codes + 6 * i, service, hhmm);
+        }""")
+    legacy = PROJECT / "legacy"
+    flags = ["-O2", "-shared", "-fPIC", "-I", legacy, "-o", "all.so"]
+    subprocess.run([os.environ.get("CC", "cc"), *flags, "all.c", legacy / "chute.c"], check=True)
+    return ctypes.CDLL("./all.so")
+
+
+OLD_ROUTINE = build_old_routine()
+
+
+def old_chutes(service, minute):
+    chutes = ctypes.create_string_buffer(len(CODES))
+    hhmm = int(NIGHT[minute].replace(":", ""))
+    OLD_ROUTINE.all(PACKED, len(CODES), SERVICES.index(service), hhmm, chutes)
+    return bytearray(chutes.raw)
+
+
+class Routine:
+    """The old side of a comparison, which names no flights."""
+    options, effect = [], "go down a different chute"
+    cutoffs = {NIGHT.index(cutoff) for cutoff in OLD_CUTOFFS}
+    labels = CHUTE_NAMES
+    chutes = staticmethod(old_chutes)
+
+
+def positions(pattern):
+    if pattern.endswith("*"):
+        prefix = pattern[:-1]
+        return range(bisect.bisect_left(CODES, prefix), bisect.bisect_left(CODES, prefix + "~"))
+    return range(POSITION[pattern[:5]], POSITION[pattern[-5:]] + 1)
+
+
+def service_list(word):
+    return SERVICES if word == "all" else word.split(",")
+
+
+def either_side(edges, count):
+    """Returns the positions just before and at each edge, along with the first and the last."""
+    return sorted({at % count for edge in edges | {0} for at in (edge - 1, edge)})
+
+
+class Table:
+    def __init__(self, path):
+        self.path, self.flights, self.routes = path, {}, []
+        for line in path.read_text().splitlines():
+            kind, *words = line.split("#")[0].split() or [""]
+            if kind == "flight":
+                self.flights[words[0]] = (int(words[1]), NIGHT.index(words[2]))
+            elif kind == "route":
+                self.routes.append((positions(words[0]), service_list(words[1]), words[2:]))
+
+        self.cutoffs = {closes for _, closes in self.flights.values()}
+        self.labels = {chute: f"chute {chute} ({name})" for name, (chute, _) in self.flights.items()}
+        self.labels |= {HAND: "hand", HOLD: "hold"}
+
+    def chutes(self, service, minute):
+        """Paints the routes from the widest to the narrowest."""
+        chutes = bytearray(len(CODES))
+        for codes, services, names in sorted(self.routes, key=lambda route: -len(route[0])):
+            if service in services:
+                flights = [self.flights[name] for name in names]
+                chute = next((chute for chute, closes in flights if minute < closes), HOLD)
+                chutes[codes.start:codes.stop] = bytes([chute]) * len(codes)
+        return chutes
+
+
+class OldTable:
+    """The old side of a comparison. A chute whose flight isn't the new table's has 100 added."""
+    effect = "get a different chute or flight"
+
+    def __init__(self, old, new):
+        self.table, self.options, self.cutoffs = old, ["--from", old.path], old.cutoffs
+        self.numbers, self.labels = bytearray(256), {}
+        for chute, label in old.labels.items():
+            self.numbers[chute] = chute if new.labels.get(chute) == label else chute + 100
+            self.labels[self.numbers[chute]] = label
+
+    def chutes(self, service, minute):
+        return self.table.chutes(service, minute).translate(self.numbers)
+
+
+def run(*arguments, text=""):
+    command = [os.environ["PROGRAM"], *arguments]
+    return subprocess.run(command, input=text, stdout=subprocess.PIPE, text=True, check=True).stdout
+
+
+def read_report(text, before, table):
+    """Returns the summary, the ranges, and rows of (codes, services, minutes, old, new)."""
+    old_numbers = {name: chute for chute, name in before.labels.items()}
+    new_numbers = {name: chute for chute, name in table.labels.items()}
+    summary, _, _headings, *lines = text.splitlines()
+    ranges, rows = [], []
+    for line in filter(None, lines):
+        *labels, times, old, new = re.split(" {2,}", line.strip())
+        if len(labels) == 3:
+            ranges.append(positions(labels[0]))
+            assert labels[1] == f"{len(ranges[-1]):,}", line
+        if labels:
+            services = service_list(labels[-1])
+        minutes = range(NIGHT.index(times[:5]), NIGHT.index(times[6:]) + 1)
+        rows.append((ranges[-1], services, minutes, old_numbers[old], new_numbers[new]))
+    return summary, ranges, rows
+
+
+def check_compare(before, table):
+    """Making the reported changes to the old chutes has to give the new ones, and each is real."""
+    summary, ranges, rows = read_report(run("compare", table.path, *before.options), before, table)
+    assert all(a.stop <= b.start for a, b in zip(ranges, ranges[1:]))
+    share = f"{sum(map(len, ranges)):,} of {len(CODES):,} codes"
+    assert summary == f"{share} would {before.effect}, in {len(ranges):,} ranges."
+    assert all(len(codes) > 0 and len(period) > 0 for codes, _, period, _, _ in rows)
+
+    edges = before.cutoffs | table.cutoffs
+    edges |= {edge for row in rows for edge in (row[2].start, row[2].stop)}
+    for service, minute in itertools.product(SERVICES, either_side(edges, len(NIGHT))):
+        chutes = before.chutes(service, minute)
+        for codes, services, period, old, new in rows:
+            if service in services and minute in period:
+                assert old != new and chutes.count(old, codes.start, codes.stop) == len(codes)
+                chutes[codes.start:codes.stop] = bytes([new]) * len(codes)
+        assert chutes == table.chutes(service, minute), (table.path, service, NIGHT[minute])
+
+
+def nested_ranges(rng, first, last, depth):
+    yield f"{CODES[first]}-{CODES[last]}"
+    if depth > 0 and last - first > 4:
+        cuts = [first, *sorted(rng.sample(range(first + 1, last + 1), 4)), last + 1]
+        for start, stop in rng.sample(list(zip(cuts, cuts[1:])), 3):
+            yield from nested_ranges(rng, start, stop - 1, depth - 1)
+
+
+def nested_prefixes(rng, prefix):
+    """Yields prefixes of every length, with ranges and single codes among them."""
+    if len(prefix) == 5:
+        yield prefix + rng.choice(["", "*"])
+        return
+
+    yield prefix + "*"
+    symbols = SYMBOLS if len(prefix) < 2 else string.digits
+    low, high = sorted(rng.sample(symbols[1:], 2))
+    yield f"{CODES[positions(prefix + low + '*')[0]]}-{CODES[positions(prefix + high + '*')[-1]]}"
+    for symbol in sorted({"0", "9", symbols[-1], low}):
+        yield from nested_prefixes(rng, prefix + symbol)
+
+
+def random_table(seed, draw_patterns):
+    """Writes a table in no particular order. The first pattern that's drawn covers every code."""
+    rng = random.Random(seed)
+    names = [f"F{chute}" for chute in range(1, 9)]
+    closings = OLD_CUTOFFS + ["12:00", "11:59"] + rng.sample(NIGHT, 4)
+    flights = [f"flight {name} {name[1:]} {rng.choice(closings)}" for name in names]
+    routes = []
+    for pattern in draw_patterns(rng):
+        services = rng.choice(["all", *SERVICES, "economy,express"]) if routes else "all"
+        choices = " ".join(rng.choices(names, k=rng.randint(1, 4)))
+        routes.append(f"route {pattern} {services} {choices}")
+
+    rng.shuffle(routes)
+    path = Path(f"random{seed}.table")
+    path.write_text("\n".join(flights + routes))
+    return Table(path)
+
+
+def sample_tables():
+    return [
+        Table(PROJECT / "hub.table"),
+        *(random_table(seed, lambda rng: nested_ranges(rng, 0, len(CODES) - 1, 5)) for seed in (1, 2)),
+        *(random_table(seed, lambda rng: nested_prefixes(rng, "")) for seed in (3, 4)),
+    ]
