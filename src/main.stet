@@ -44,24 +44,32 @@ fn next_line(edit input: io.Reader) -> List<u8>? {
   input.read_line()
 }
 
-// Prints each parcel with its chute, as it arrives. A line that can't be read doesn't stop the
-// belt. That parcel goes to hand sorting, and the exit code is 1.
-fn sort_parcels(source: Parcels, choose: fn(Parcel) -> Chute) -> u8 {
-  var input = io.reader_or_stdin(source.file?.path())
+// Passes on each line that isn't blank, with its parcel, and returns the exit code. A line that
+// can't be read doesn't stop the rest. It gets a message and has no parcel, and the exit code is 1.
+fn read_parcels(file: cli.File?, handle: fn([u8], Parcel?)) -> u8 {
+  var input = io.reader_or_stdin(file?.path())
   var line_number = 0, exit_code: u8 = 0
   while next_line(edit input) is some(line) {
     line_number += 1
     if line.trim().is_empty() { continue }
 
-    chute = choose(Parcel.parse(line)) catch problem {
+    parcel: Parcel? = Parcel.parse(line) catch problem {
       exit_code = io.report(1, "chutes: line {line_number}: {problem.message}")
-      :hand
+      none
     }
 
-    Console.print("{printf.replace_control_chars(line.utf8_lossy())} -> {chute}")
+    handle(line, parcel)
   }
 
   exit_code
+}
+
+// Prints each parcel with its chute, as it arrives. A line that can't be read goes to hand sorting.
+fn sort_parcels(source: Parcels, choose: fn(Parcel) -> Chute) -> u8 {
+  read_parcels(source.file, (line, scanned) => {
+    chute: Chute = if scanned is some(parcel) { choose(parcel) } else { :hand }
+    Console.print("{printf.replace_control_chars(line.utf8_lossy())} -> {chute}")
+  })
 }
 
 fn compare(table: cli.File, options: Comparison) -> u8 {
