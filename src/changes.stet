@@ -2,7 +2,7 @@
 import ./codes { Code }
 import ./night { Minute }
 import ./parcels { ByService, Chute, ChuteNumber, Routing, Service, Timeline }
-import ./steps { Span, Steps }
+import ./steps { Position, Span, Steps }
 
 pub data Move { from: Chute, to: Chute }
 
@@ -14,6 +14,9 @@ pub type Periods = List<Span<Move>>
 
 // A range of codes that all change in the same way.
 pub type Change = Span<ByService<Periods>>
+
+// One service's period in one range, known by its first code and its first minute.
+pub data Place { code: Position, service: Service, arrival: Position }
 
 spec fn differs(from: Chute, to: Chute, reassigned: Reassigned) -> Bool {
   from != to or from is :aircraft(number) and reassigned.has(number)
@@ -63,6 +66,31 @@ pub spec fn says(
       period.has(arrival) and period.value == expected
     }
   }
+}
+
+// Whether the ranges are in order and apart, and so are each one's periods.
+pub spec fn is_ordered(found: [Change]) -> Bool {
+  steps.is_ordered(found) and every change in found {
+    every service: Service { steps.is_ordered(change.value.of(service)) }
+  }
+}
+
+// Returns the period that lists this code, service and time, if one does.
+pub fn locate(found: [Change], code: Code, service: Service, arrival: Minute) -> Place? {
+  proved require is_ordered(found)
+  claim every place: Place {
+    (result == place) == any change in found {
+      change.has(code) and any period in change.value.of(service) {
+        period.has(arrival)
+          and place == Place { code: change.first, service, arrival: period.first }
+      }
+    }
+  }
+
+  change = found[try steps.find_span(found, code)]
+  periods = change.value.of(service)
+  period = periods[try steps.find_span(periods, arrival)]
+  Place { code: change.first, service, arrival: period.first }
 }
 
 fn move(from: Chute, to: Chute, reassigned: Reassigned) -> Move? {
@@ -153,7 +181,7 @@ pub fn compare(before: Routing, after: Routing, reassigned: Reassigned) -> List<
   }
 
   // The ranges are in order, no code is in two, and two that touch can't be joined.
-  claim steps.is_condensed(result)
+  claim steps.is_condensed(result) and is_ordered(result)
 
   express = compare_service(before, after, reassigned, :express)
   standard = compare_service(before, after, reassigned, :standard)

@@ -44,6 +44,13 @@ test "the changes agree with comparing parcels one by one" (
         is_change = from != to or is_first_reassigned and to == chute(:first)
         expect reported == if is_change { [Move { from, to }] } else { [] }
         if is_change { has_moved = true }
+
+        place = locate(found, code, service, arrival)
+        expect (place is not none) == is_change
+        if place is some(located) {
+          expect located.code == change?.first and located.service == service
+          expect located.arrival == periods.first_where(period => period.has(arrival))?.first
+        }
       }
     }
 

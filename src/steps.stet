@@ -32,6 +32,23 @@ pub spec fn is_condensed<T: Equal>(spans: [Span<T>]) -> Bool {
   }
 }
 
+// Whether the spans are in order, none is empty, and no position is in two.
+pub spec fn is_ordered<T>(spans: [Span<T>]) -> Bool {
+  (every span in spans { span.first <= span.last }) and every i in 0..spans.size {
+    every j in i + 1..spans.size { spans[i].last < spans[j].first }
+  }
+}
+
+// Returns the index of the span that has `position`, if one does.
+pub fn find_span<T>(spans: [Span<T>], position: Position) -> Int? {
+  proved require is_ordered(spans)
+  claim if result is some(at) { 0 <= at < spans.size }
+  claim every at in 0..spans.size { (result == at) == spans[at].has(position) }
+
+  at = spans.partition_point(span => span.last < position)
+  if at < spans.size and spans[at].has(position) { at } else { none }
+}
+
 pub fn constant<T: Equal + Copy>(take value: T) -> Steps<T> {
   claim every position: Position { result.at(position) == old value }
   claim result.last_change() == 0
