@@ -55,6 +55,35 @@ changed if its chute's number or its flight's name differs.
     70000-96699   78,700  express           00:45-01:14  chute 6 (LATE)  chute 4 (WEST)
                           standard,economy  00:45-01:14  hold            chute 4 (WEST)
 
+`--parcels FILE` replays a night's parcels through both sides, with or without `--from`. Its lines are
+those that `sort` reads.
+
+    $ printf '71230,express,00:50\n71230,economy,01:00\n04123,express,23:10\n' > night.csv
+    $ tmp/main compare tonight.table --from hub.table --parcels night.csv
+    1,008,000 of 1,296,000 codes would get a different chute or flight, in 4 ranges.
+
+    Codes          Count  Services          Arriving     Old table       New table       Parcels
+
+    70000-96699   78,700  express           00:45-01:14  chute 6 (LATE)  chute 4 (WEST)        1
+                          standard,economy  00:45-01:14  hold            chute 4 (WEST)        1
+    ...
+
+    Parcels read: 3
+    Changed, in the ranges: 2
+    Changed, with a malformed code: 0
+
+    Chute           Before  After
+    chute 1 (EAST)       1      1
+    chute 4 (WEST)       0      2
+    chute 6 (LATE)       1      0
+    hold                 1      0
+
+Each row gains a count of the parcels with its codes, services and times. No range shows a malformed
+code such as 4123, which the older routine may fly or hold and a table sends to hand, so those changes
+have a line of their own. Last come the loads: how many parcels each side sends to each destination.
+A line that can't be read gets a message and counts as hand on both sides. The report is still printed
+whole, and the exit code is 1.
+
 ## The table
 hub.table is a whole one.
 

@@ -2,7 +2,7 @@
 import ./changes { Change, Move, Reassigned }
 import ./codes
 import ./old_routine
-import ./parcels { Parcel, Routing }
+import ./parcels { Destination, Parcel, Routing }
 import ./plan { Plan }
 
 pub type Baseline = old_routine | old_table(Plan)
@@ -50,8 +50,18 @@ fn changes_from_table(before: Plan, tonight: Plan) -> List<Change> {
 }
 
 pub fn Baseline.find_changes(self, tonight: Plan) -> List<Change> {
+  claim changes.is_ordered(result)
+
   match self {
     :old_routine => changes_from_routine(tonight)
     :old_table(before) => changes_from_table(before, tonight)
+  }
+}
+
+// Where this side sends a parcel. The old routine knows no names, so its chutes take tonight's.
+pub fn Baseline.destination(self, parcel: Parcel, tonight: Plan) -> Destination {
+  match self {
+    :old_routine => tonight.destination(old_routine.chute(parcel))
+    :old_table(before) => before.destination(before.chute(parcel))
   }
 }

@@ -2,9 +2,11 @@ import cli
 import io
 import printf
 import ./baseline { Baseline }
+import ./changes { Change }
 import ./old_routine
 import ./parcels { Chute, Parcel }
 import ./plan { Plan }
+import ./replay { Replay }
 import ./report
 import ./table_file
 
@@ -15,19 +17,20 @@ type Command =
   | sort(table: cli.File, Parcels)
   // sort parcels by the older C routine
   | legacy(Parcels)
-  // list the ranges of codes that a table would send elsewhere [--from OLD]
+  // list the ranges of codes that a table would send elsewhere [--from OLD] [--parcels FILE]
   | compare(table: cli.File, Comparison)
 
 // Parcels come from standard input if there's no file.
 data Parcels { file: cli.File? }
 
 data Comparison {
-  from: cli.File?,  // compare with the table OLD, in place of the older C routine
+  from: cli.File?,     // compare with the table OLD, in place of the older C routine
+  parcels: cli.File?,  // count where each side sends the parcels in FILE
 }
 
 Command is cli.Cli
 Parcels is cli.Cli { file as "PARCELS" }
-Comparison is cli.Cli { from as "--from OLD" }
+Comparison is cli.Cli { from as "--from OLD", parcels as "--parcels FILE" }
 
 fn read_plan(file: cli.File) -> Plan {
   table_file.parse(io.read_text(file.path())) catch table_file.Invalid(e) {
@@ -72,6 +75,27 @@ fn sort_parcels(source: Parcels, choose: fn(Parcel) -> Chute) -> u8 {
   })
 }
 
+// Sends each parcel in `file` through both sides, and returns the counts and the exit code.
+fn replay_parcels(
+  file: cli.File,
+  before: Baseline,
+  tonight: Plan,
+  found: [Change],
+) -> (Replay, u8) {
+  proved require changes.is_ordered(found)
+
+  var counts = Replay()
+  exit_code = read_parcels(file, (_, scanned) => match scanned {
+    some(parcel) => {
+      to = tonight.destination(tonight.chute(parcel))
+      counts.add(parcel, before.destination(parcel, tonight), to, found)
+    }
+    none => counts.add_unreadable()
+  })
+
+  (counts, exit_code)
+}
+
 fn compare(table: cli.File, options: Comparison) -> u8 {
   tonight = read_plan(table)
   before: Baseline = if options.from is some(file) {
@@ -81,8 +105,13 @@ fn compare(table: cli.File, options: Comparison) -> u8 {
   }
 
   found = before.find_changes(tonight)
-  io.with_stdout(add => add(report.text(found, before, tonight)))
-  0
+  (counts, exit_code): (Replay?, u8) = match options.parcels {
+    some(file) => replay_parcels(file, before, tonight, found)
+    none => (none, 0)
+  }
+
+  io.with_stdout(add => add(report.text(found, before, tonight, counts)))
+  exit_code
 }
 
 fn run(command: Command) -> u8 {

@@ -112,6 +112,16 @@ const last_night = """
   route 7* standard,economy WEST
   """
 
+const storm = """
+  flight EAST 1 01:30
+  flight STORM 4 00:15
+  flight LATE 10 03:30
+  route * all EAST
+  route 7* express STORM LATE
+  route 7* standard,economy STORM
+  route 04123 economy LATE
+  """
+
 // It gives the same answers as last_night.
 const tidied = """
   # Tidied.
@@ -218,6 +228,141 @@ test "an old table that's flawed or missing is refused by name" with scenarios {
   )
   compare_with("--from {name}", files, outcome => {
     expect outcome == CommandResult { exit_code: 2, stderr }
+  })
+}
+
+test "--parcels counts each row's parcels and each chute's load, despite a line that can't be read"
+    with scenarios {
+  night = """
+    70000,express,00:14
+    7Z999,express,00:15
+    7Z999,express,00:15
+
+    71230,express,00:45
+    71230,economy,00:44
+     71230 , standard , 00:15
+    80000,standard,23:10
+    04123,economy,01:30
+    04123,standard,01:30
+    4123,economy,23:10
+    71230,overnight,23:10
+
+    """
+  files: List<(Str, Text)> = [("old.table", last_night), ("new.table", storm), ("night.csv", night)]
+  expected = """
+    36,001 of 1,296,000 codes would get a different chute or flight, in 2 ranges.
+
+    Codes         Count  Services          Arriving     Old table       New table        Parcels
+
+    04123             1  economy           12:00-01:29  chute 1 (EAST)  chute 10 (LATE)        0
+                                           01:30-03:29  hold            chute 10 (LATE)        1
+
+    70000-7Z999  36,000  express           12:00-00:14  chute 4 (WEST)  chute 4 (STORM)        1
+                                           00:15-00:44  chute 4 (WEST)  chute 10 (LATE)        2
+                         standard,economy  12:00-00:14  chute 4 (WEST)  chute 4 (STORM)        0
+                                           00:15-00:44  chute 4 (WEST)  hold                   2
+
+    Parcels read: 11
+    Changed, in the ranges: 6
+    Changed, with a malformed code: 0
+
+    Chute            Before  After
+    chute 1 (EAST)        1      1
+    chute 4 (WEST)        5      0
+    chute 4 (STORM)       0      1
+    chute 10 (LATE)       1      4
+    hold                  2      3
+    hand                  2      2
+
+    """
+  stderr = "chutes: line 12: the service isn't express, standard or economy\n"
+  compare_with("--from old.table --parcels night.csv", files, outcome => {
+    expect outcome == CommandResult { exit_code: 1, stdout: expected, stderr }
+  })
+}
+
+test "with no changed codes, there are loads but no ranges" with scenarios {
+  night = "04123,express,23:10\n75000,express,00:45\n74999,economy,00:45\n"
+  files: List<(Str, Text)> = [
+    ("old.table", last_night),
+    ("new.table", tidied),
+    ("night.csv", night),
+  ]
+  expected = """
+    0 of 1,296,000 codes would get a different chute or flight, in 0 ranges.
+
+    Parcels read: 3
+    Changed, in the ranges: 0
+    Changed, with a malformed code: 0
+
+    Chute            Before  After
+    chute 1 (EAST)        1      1
+    chute 10 (LATE)       1      1
+    hold                  1      1
+
+    """
+  compare_with("--parcels night.csv --from old.table", files, outcome => {
+    expect outcome == CommandResult { stdout: expected }
+  })
+}
+
+test "with no parcels, there are no loads" with scenarios {
+  files: List<(Str, Text)> = [
+    ("old.table", last_night),
+    ("new.table", last_night),
+    ("night.csv", each("\n", "")),
+  ]
+  expected = """
+    0 of 1,296,000 codes would get a different chute or flight, in 0 ranges.
+
+    Parcels read: 0
+    Changed, in the ranges: 0
+    Changed, with a malformed code: 0
+
+    """
+  compare_with("--from old.table --parcels night.csv", files, outcome => {
+    expect outcome == CommandResult { stdout: expected }
+  })
+}
+
+test "there's no report if the parcels can't be read" with scenarios {
+  files: List<(Str, Text)> = [("old.table", last_night), ("new.table", storm), ("folder/x", "")]
+  (name, reason) = each(("night.csv", "no such file or folder"), ("folder", "it's a folder"))
+  stderr = "chutes: \"{name}\": {reason}\n"
+  compare_with("--from old.table --parcels {name}", files, outcome => {
+    expect outcome == CommandResult { exit_code: 2, stderr }
+  })
+}
+
+const routine_report: Str = embed "routine_report.txt"
+
+test "the old routine's chutes take the table's names, and malformed codes are counted apart"
+    with scenarios {
+  set_time_limit(120s)
+  night = """
+    04123,express,23:10
+    04123,economy,01:30
+    41230,standard,23:10
+    96700,economy,23:29
+    QA123,express,02:00
+    4123,express,23:10
+    4123,economy,02:00
+    qa123,express,23:10
+
+    """
+  files: List<(Str, Text)> = [
+    ("new.table", hub_table.replace("ISLANDS  5", "ISLANDS  7")),
+    ("night.csv", night),
+  ]
+  compare_with("--parcels night.csv", files, outcome => {
+    expect outcome == CommandResult { stdout: routine_report }
+  })
+}
+
+test "the help shows both of compare's options" with scenarios {
+  with_tool(() => {
+    help = run_command(each("--help", "compare --help")).stdout
+    expect help.contains("--from OLD") and help.contains("--parcels FILE")
   })
 }
 

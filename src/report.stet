@@ -1,11 +1,12 @@
 // Lays out the changes for a supervisor.
 import unicode
 import ./baseline { Baseline }
-import ./changes { Change, Periods }
+import ./changes { Change, Periods, Place }
 import ./codes { Range }
 import ./night
 import ./parcels { Chute, Service }
 import ./plan { Plan }
+import ./replay { Replay }
 
 fn range_of(change: Change) -> Range { Range { first: change.first, last: change.last } }
 
@@ -17,36 +18,44 @@ fn old_answer(chute: Chute, before: Baseline) -> Text {
   }
 }
 
-// Names the services whose parcels change in just this way, as a table would name them.
-fn services_with(periods: Periods, change: Change) -> Text {
-  names = Service.all.filter(service => change.value.of(service) == periods).map(s => s.name)
-  if names.size == Service.all.size { "all" } else { names.join(",") }
+// Names services as a table would.
+fn names_of(services: [Service]) -> Text {
+  if services.size == Service.all.size { "all" } else { services.map(s => s.name).join(",") }
 }
 
-// Only the first row has the codes, and only a group's first row has its services.
-fn rows_for(change: Change, before: Baseline, tonight: Plan) -> List<List<Text>> {
+// Services whose parcels change in the same way are a group. Only the first row has the codes, and
+// only a group's first row has its services.
+fn rows_for(change: Change, before: Baseline, tonight: Plan, counts: Replay?) -> List<List<Text>> {
   var groups = List<Periods>()
   for service in Service.all { groups.push_unique(change.value.of(service)) }
 
   range = range_of(change)
   var rows = List<List<Text>>()
   for periods in groups {
+    services = Service.all.filter(service => change.value.of(service) == periods)
     for index, period in periods {
-      rows.push([
+      var row: List<Text> = [
         if rows.is_empty() { "{range}" } else { "" },
         if rows.is_empty() { range.size().with_commas() } else { "" },
-        if index == 0 { services_with(periods, change) } else { "" },
+        if index == 0 { names_of(services) } else { "" },
         "{night.text(period.first)}-{night.text(period.last)}",
         old_answer(period.value.from, before),
         "{tonight.destination(period.value.to)}",
-      ])
+      ]
+      if counts is some(replayed) {
+        places =
+          services.map(service => Place { code: change.first, service, arrival: period.first })
+        row.push(places.sum(place => replayed.count_at(place)).with_commas())
+      }
+
+      rows.push(row)
     }
   }
 
   rows
 }
 
-pub fn text(found: [Change], before: Baseline, tonight: Plan) -> Text {
+fn ranges_text(found: [Change], before: Baseline, tonight: Plan, counts: Replay?) -> Text {
   (effect, old_heading) = match before {
     :old_routine => ("go down a different chute", "Old routine")
     :old_table(_) => ("get a different chute or flight", "Old table")
@@ -60,10 +69,34 @@ pub fn text(found: [Change], before: Baseline, tonight: Plan) -> Text {
   var rows: List<List<Text>> = [
     ["Codes", "Count", "Services", "Arriving", old_heading, "New table"],
   ]
+  if counts is not none { rows[0].push("Parcels") }
   for change in found {
     rows.push([])
-    rows.append(rows_for(change, before, tonight))
+    rows.append(rows_for(change, before, tonight, counts))
   }
 
-  "{summary}\n{unicode.format_table(rows, [:left, :right])}"
+  "{summary}\n{unicode.format_table(rows, [:left, :right, :left, :left, :left, :left, :right])}"
+}
+
+fn counts_text(counts: Replay) -> Text {
+  totals = """
+    Parcels read: {counts.parcels.with_commas()}
+    Changed, in the ranges: {counts.changed_in_ranges.with_commas()}
+    Changed, with a malformed code: {counts.changed_malformed.with_commas()}
+
+    """
+  if counts.parcels == 0 { return totals }
+
+  var rows: List<List<Text>> = [["Chute", "Before", "After"]]
+  for entry in counts.loads() {
+    rows.push(["{entry.key}", entry.value.before.with_commas(), entry.value.after.with_commas()])
+  }
+
+  "{totals}\n{unicode.format_table(rows, [:left, :right, :right])}"
+}
+
+pub fn text(found: [Change], before: Baseline, tonight: Plan, counts: Replay?) -> Text {
+  var report = ranges_text(found, before, tonight, counts)
+  if counts is some(replayed) { report.add("\n{counts_text(replayed)}") }
+  report
 }

@@ -5,7 +5,7 @@ const base = "flight A 1 23:00\nflight B 2 01:00\nflight C 3 02:00\nroute * all 
 fn report_on(more_routes: Str) -> Text {
   tonight = table_file.parse(base + more_routes)
   found = changes.compare(table_file.parse(base).routing(), tonight.routing(), Set())
-  text(found, :old_routine, tonight)
+  text(found, :old_routine, tonight, none)
 }
 
 test "a rule that changes no chute isn't reported" {
