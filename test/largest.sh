@@ -21,3 +21,14 @@ printf 'ZZ999,economy,11:58 -> chute 1440\nZZ999,economy,11:59 -> hold\n' | diff
 "$PROGRAM" compare table > report
 test "$(head -n 1 report)" = \
   '1,296,000 of 1,296,000 codes would go down a different chute, in 1,296,000 ranges.'
+
+# Renaming every flight changes each code whose flight ever opens, and a million parcels are replayed.
+sed 's/^flight F/flight G/; s/all F/all G/' table > renamed
+awk '$1 == "route" && ++n <= 1000000 { print $2 ",standard,12:00" }' table > parcels
+"$PROGRAM" compare renamed --from table --parcels parcels > report
+test "$(head -n 1 report)" = \
+  '1,295,100 of 1,296,000 codes would get a different chute or flight, in 1,295,100 ranges.'
+
+# F0 closes at 12:00, so its 695 parcels are held on both sides.
+grep -qx 'Changed, in the ranges: 999,305' report
+grep -qx 'hold  *695  *695' report

@@ -54,6 +54,11 @@ class Routine:
     labels = CHUTE_NAMES
     chutes = staticmethod(old_chutes)
 
+    @staticmethod
+    def malformed(code, service, minute):
+        hhmm = int(NIGHT[minute].replace(":", ""))
+        return OLD_ROUTINE.chute_for(code.encode(), SERVICES.index(service), hhmm)
+
 
 def positions(pattern):
     if pattern.endswith("*"):
@@ -110,6 +115,9 @@ class OldTable:
     def chutes(self, service, minute):
         return self.table.chutes(service, minute).translate(self.numbers)
 
+    def malformed(self, _code, _service, _minute):
+        return HAND
+
 
 def run(*arguments, text=""):
     command = [os.environ["PROGRAM"], *arguments]
@@ -136,7 +144,8 @@ def read_report(text, before, table):
 
 def check_compare(before, table):
     """Making the reported changes to the old chutes has to give the new ones, and each is real."""
-    summary, ranges, rows = read_report(run("compare", table.path, *before.options), before, table)
+    report = run("compare", table.path, *before.options)
+    summary, ranges, rows = read_report(report, before, table)
     assert all(a.stop <= b.start for a, b in zip(ranges, ranges[1:]))
     share = f"{sum(map(len, ranges)):,} of {len(CODES):,} codes"
     assert summary == f"{share} would {before.effect}, in {len(ranges):,} ranges."
@@ -151,6 +160,7 @@ def check_compare(before, table):
                 assert old != new and chutes.count(old, codes.start, codes.stop) == len(codes)
                 chutes[codes.start:codes.stop] = bytes([new]) * len(codes)
         assert chutes == table.chutes(service, minute), (table.path, service, NIGHT[minute])
+    return report
 
 
 def nested_ranges(rng, first, last, depth):
