@@ -78,17 +78,26 @@ fn sort_parcels(source: Parcels, choose: fn(Parcel) -> Chute) -> u8 {
 // Sends each parcel in `file` through both sides, and returns the counts and the exit code.
 fn replay_parcels(
   file: cli.File,
-  before: Baseline,
+  baseline: Baseline,
   tonight: Plan,
   found: [Change],
 ) -> (Replay, u8) {
   proved require changes.is_ordered(found)
 
+  // On each side, a parcel is counted just where `sort` or `legacy` would send it.
+  claim before Replay.add(_, parcel, from, to, _) {
+    to == tonight.destination(tonight.chute(parcel)) and match baseline {
+      :old_routine =>
+        last old_routine.chute(parcel) returned chute and from == tonight.destination(chute)
+      :old_table(last_night) => from == last_night.destination(last_night.chute(parcel))
+    }
+  }
+
   var counts = Replay()
   exit_code = read_parcels(file, (_, scanned) => match scanned {
     some(parcel) => {
       to = tonight.destination(tonight.chute(parcel))
-      counts.add(parcel, before.destination(parcel, tonight), to, found)
+      counts.add(parcel, baseline.destination(parcel, tonight), to, found)
     }
     none => counts.add_unreadable()
   })
