@@ -2,7 +2,8 @@
 
 Sends an overnight hub's parcels down sorting chutes by a table of postal code rules, and lists
 exactly which codes the table sends somewhere other than the older C routine does. That routine
-(legacy/chute.c) reads a code as a number, so it loses leading zeros and stops at letters.
+(legacy/chute.c) reads a code as a number, so it loses leading zeros and stops at letters. It can also
+show what an edit to the table does, in codes and in parcels.
 
 ## Running it
 Build it with `stet build`, which needs a C compiler. That writes tmp/main, and tmp/main.foreign,
@@ -37,7 +38,7 @@ from 12:00 to 11:59.
 `sort` reads the table once, when it starts. Restart it to take up an edit, such as a canceled flight.
 
 In the report, each changed code is in one range, and the range's rows give every service and
-arrival time at which its chute differs. Ranges of codes and of times include both ends.
+arrival time at which its answer differs. Ranges of codes and of times include both ends.
 
 The exit code is 1 if a parcel's line couldn't be read, and 2 for a wrong command, table or file.
 If the output can't be written, as on a full disk, the command says so and stops at once, with 2.
@@ -132,11 +133,23 @@ from looking up each flight. It's only tested for the rest.
 - A parcel with a valid code is listed exactly when `sort` would send it somewhere other than the C
   routine does, and then with both of those chutes. So the ranges contain all the changed codes and no
   others, and what a range says is right for every code in it. Malformed codes aren't compared.
+- Between two tables, the same holds of every parcel that `sort` would give a different chute or a
+  flight with a different name.
 - The ranges are in order and don't overlap, and two that touch have different changes. The same goes
   for the times that a range has for each service.
 
 No proof can see into C. The first two points on comparing assume that the routine's answer depends
 only on the code, service and time, and changes only at noon and at the cutoffs that it lists.
+
+**Replaying**
+- Counting a parcel adds one to a single load on each side, just where `sort` or `legacy` would send
+  it. Counting an unreadable line adds one to hand on both. Before and After each add up to the parcels
+  read. That each line of the file is counted, and only once, is only tested.
+- A parcel counts as changed in the ranges exactly when they list it, and then for just the range,
+  service and times that do. Those counts add up to the total. Adding up the services that share a row
+  is only tested.
+- A parcel counts as changed with a malformed code exactly when its code is malformed and the two sides
+  send it to different places.
 
 ## What's only tested
 - The C routine, the glue that calls it, and reading its 0 and 99 as hand and hold. test/cutoffs.sh
@@ -145,9 +158,12 @@ only on the code, service and time, and changes only at noon and at the cutoffs 
   one to hand sorting, printing, messages and exit codes. The proofs stop before anything is printed.
   test/every_code.py checks the output against a separate model, on all 1,296,000 codes and for each
   service. It runs `legacy`, and runs `sort` and `compare` on hub.table, two tables of ranges and two
-  of prefixes. Its times are those on either side of each cutoff.
+  of prefixes. Its times are those on either side of each cutoff. test/edits.py edits each of those
+  tables, and checks `--from` in the same way, and `--parcels` on up to a million parcels.
+- The order of the loads, and that none has two zeros.
 - Size. Comparing hub.table takes under half a second. A table with a route for each of the 1,296,000
-  codes (test/largest.sh) takes about 6 seconds and 2 GB.
+  codes (test/largest.sh) takes about 6 seconds and 2 GB, and so does comparing two of them. A million
+  parcels add under a second between tables, and about 2 seconds with the C routine.
 
 ## What's checked as it runs
 The C routine runs in a sandbox. The survey stops unless it gives one answer for each code, and its
