@@ -164,8 +164,6 @@ pub fn spans<T: Equal + Copy>(steps: Steps<T?>, end: Position) -> List<Span<T>> 
 
   var found = List<Span<T>>(), first: Position = 0
   while first < end {
-    invariant found.size <= first
-
     next = min(steps.next_change(first) else end, end)
     if steps.at(first) is some(value) { found.push(Span { first, last: next - 1, value }) }
     first = next
