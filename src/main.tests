@@ -359,6 +359,24 @@ test "the old routine's chutes take the table's names, and malformed codes are c
   })
 }
 
+test "a table's chute 99 isn't the old routine's hold" with scenarios {
+  set_time_limit(120s)
+  files: List<(Str, Text)> = [
+    ("new.table", "flight DAWN 99 06:00\nroute * all DAWN\n"),
+    ("night.csv", "71230,economy,05:00\n"),
+  ]
+  ending = """
+    Changed, in the ranges: 1
+    Changed, with a malformed code: 0
+
+    Chute            Before  After
+    chute 99 (DAWN)       0      1
+    hold                  1      0
+
+    """
+  compare_with("--parcels night.csv", files, outcome => { expect outcome.stdout.ends_with(ending) })
+}
+
 test "the help shows both of compare's options" with scenarios {
   with_tool(() => {
     help = run_command(each("--help", "compare --help")).stdout

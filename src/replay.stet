@@ -56,6 +56,8 @@ fn Replay.add_loads(edit self, from: Destination, to: Destination) {
   @by_destination.get_or_insert(to, Load { before: 0, after: 0 }).after += 1
 }
 
+const by_hand = Destination { chute: :hand, flight: none }
+
 // Counts a line that can't be read.
 pub fn Replay.add_unreadable(edit self) {
   claim @has_one_more(old self, by_hand, by_hand)
@@ -65,8 +67,6 @@ pub fn Replay.add_unreadable(edit self) {
 
   @add_loads(by_hand, by_hand)
 }
-
-const by_hand = Destination { chute: :hand, flight: none }
 
 // Counts a parcel that went to `from` and now goes to `to`, and its place in the ranges if it has
 // one.
