@@ -1,13 +1,19 @@
 # Notes
 
 ## Open questions about the spec
-None. The owner has accepted every earlier one as built, and they're listed as decided below.
+- **Should a cutoff be able to keep a flight open past the time on its own line?** The ticket says that
+  a cutoff is used in place of that time, but the spec says that a parcel is never sent to a flight
+  that has closed (rule 3). They clash when the cutoff is the later of the two, and there rule 3 is
+  kept: the table is accepted, with no message, and the earlier time counts. So a flight that's brought
+  forward, or canceled with 12:00, takes no parcels on the strength of a cutoff left in the table. To
+  give express longer, put its time on the flight's line, and give the other services a cutoff.
 
 ## Rules that must always hold
 1. Every valid code gets exactly one chute, for each service and at every time of night.
 2. A parcel with a malformed code goes to hand sorting, and no readable parcel with a valid one does.
-3. A parcel is never sent to a flight that has closed.
-4. A parcel isn't held, or sent to a fallback, while an earlier choice of its rule is still open.
+3. A parcel is never sent to a flight that has closed, whatever cutoffs the flight has.
+4. A parcel isn't held, or sent to a fallback, while an earlier choice of its rule is still open for
+   its service.
 5. The reported ranges contain all the changed codes and no others. Between two tables, a code has
    changed if its chute's number or its flight's name has.
 6. What the report says about a range is true of every code in it, at every minute that it names.
@@ -17,6 +23,10 @@ None. The owner has accepted every earlier one as built, and they're listed as d
 10. A replay counts each parcel once on each side, just where `sort` or `legacy` would send it. So
     Before and After each add up to the parcels read, and the Parcels column adds up to those changed
     in the ranges.
+11. A parcel that arrives at or after its service's cutoff for a flight isn't sent to that flight, on
+    any route, whether as first choice or as a fallback.
+12. A table without cutoffs goes by its flights' times alone, and a cutoff touches no other service
+    and no other flight.
 
 ## Decided by the owner
 - A parcel has a time and no date, so a night runs from 12:00 to 11:59. A parcel at 23:50 is in time
@@ -50,6 +60,11 @@ None. The owner has accepted every earlier one as built, and they're listed as d
 - A table is refused if a comment runs on past a line break other than LF or CR LF, such as CR alone.
 - Each flight has a name and a chute of its own, and is declared above the routes that name it.
 - A flight that closes at 12:00 is closed all night, which is how to cancel one.
+- A cutoff's time is read within the night, so 12:00 keeps its services off the flight all night.
+- A cutoff that no route makes use of is allowed.
+- A table is refused, by the line's number, if a cutoff names no flight above it, has a wrong service
+  or time, or has too few or too many words. So is a second line for the same flight and service, even
+  with the same time. One line may name a service twice, as a route may.
 - A fallback may close before the flights ahead of it. It's then never used.
 - `compare` exits with 0 whether or not it finds changes.
 - Flights' names are compared exactly, so West and WEST are different flights.
