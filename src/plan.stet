@@ -7,7 +7,14 @@ import ./parcels {
 import ./routes { Flaw, Route }
 import ./steps { Steps }
 
-pub data Flight { name: Text, closes: Minute }
+pub data Flight { name: Text, closes: Minute, cutoffs: ByService<Minute?> = by_service(_ => none) }
+
+// The first minute at which the flight isn't open for a service. A cutoff can bring that forward,
+// but it can't put it back, or a parcel would be sent to a flight that has closed.
+fn Flight.closes_for(self, service: Service) -> Minute {
+  cutoff = @cutoffs.of(service) else return @closes
+  min(cutoff, @closes)
+}
 
 pub type Plan {
   pub readonly flights: Map<ChuteNumber, Flight>,
@@ -56,28 +63,31 @@ pub fn Plan.new(take flights: Map<ChuteNumber, Flight>, take listed: List<Route>
   Plan { flights, routes: listed, winners }
 }
 
-spec fn Plan.is_open(self, number: ChuteNumber, arrival: Int) -> Bool {
-  @flights.get(number) is some(flight) and arrival < flight.closes
+spec fn Plan.is_open(self, number: ChuteNumber, service: Service, arrival: Int) -> Bool {
+  @flights.get(number) is some(flight)
+    and arrival < flight.closes
+    and if flight.cutoffs.of(service) is some(cutoff) { arrival < cutoff } else { true }
 }
 
-// A parcel takes the first of its route's flights that's open, and is only held if none is.
-spec fn Plan.follows(self, chute: Chute, route: Route, arrival: Minute) -> Bool {
-  match route.chutes.first_where(number => @is_open(number, arrival)) {
+// A parcel takes the first of its route's flights that's open for its service, and is only held if
+// none is.
+spec fn Plan.follows(self, chute: Chute, route: Route, service: Service, arrival: Minute) -> Bool {
+  match route.chutes.first_where(number => @is_open(number, service, arrival)) {
     some(number) => chute == :aircraft(number)
     none => chute == :hold
   }
 }
 
-fn Plan.closes(self, number: ChuteNumber) -> Minute {
+fn Plan.closes(self, number: ChuteNumber, service: Service) -> Minute {
   flight = @flights.get(number) else panic("a route only names the plan's flights")
-  flight.closes
+  flight.closes_for(service)
 }
 
-fn Plan.first_open(self, route: Route, arrival: Minute) -> Chute {
-  claim @follows(result, route, arrival)
+fn Plan.first_open(self, route: Route, service: Service, arrival: Minute) -> Chute {
+  claim @follows(result, route, service, arrival)
 
   for number in route.chutes {
-    if arrival < @closes(number) { return :aircraft(number) }
+    if arrival < @closes(number, service) { return :aircraft(number) }
   }
 
   :hold
@@ -95,18 +105,25 @@ pub fn Plan.chute(self, parcel: Parcel) -> Chute {
     if flight.closes <= parcel.arrival { result != :aircraft(number) }
   }
 
+  // Nor is it sent to one at or after its service's cutoff.
+  claim every number, flight in @flights {
+    if flight.cutoffs.of(parcel.service) is some(cutoff) and cutoff <= parcel.arrival {
+      result != :aircraft(number)
+    }
+  }
+
   // A valid code has a narrowest route, and follows it.
   claim if codes.parse(parcel.code) is some(code) {
     any route in @routes {
       routes.wins(route, serving(@routes, parcel.service), code)
-        and @follows(result, route, parcel.arrival)
+        and @follows(result, route, parcel.service, parcel.arrival)
     }
   }
 
   code = codes.parse(parcel.code) else return :hand
   route = @winners.of(parcel.service).at(code)
   prove routes.wins(route, serving(@routes, parcel.service), code)
-  @first_open(route, parcel.arrival)
+  @first_open(route, parcel.service, parcel.arrival)
 }
 
 pub fn Plan.destination(self, chute: Chute) -> Destination {
@@ -122,19 +139,20 @@ pub fn Plan.destination(self, chute: Chute) -> Destination {
   Destination { chute, flight: @flights.get(number)?.name }
 }
 
-fn Plan.timeline(self, route: Route) -> Timeline {
-  claim every arrival: Minute { @follows(result.at(arrival), route, arrival) }
+fn Plan.timeline(self, route: Route, service: Service) -> Timeline {
+  claim every arrival: Minute { @follows(result.at(arrival), route, service, arrival) }
 
   var timeline = steps.constant(Chute.hold), from: Minute = 0
   for at, number in route.chutes {
     invariant from == 0 or timeline.last_change() < from
-    invariant every arrival in 0..from { @follows(timeline.at(arrival), route, arrival) }
-    invariant every earlier in route.chutes[..at] { not @is_open(earlier, from) }
+    invariant every arrival in 0..from { @follows(timeline.at(arrival), route, service, arrival) }
+    invariant every earlier in route.chutes[..at] { not @is_open(earlier, service, from) }
 
     // A fallback that closes before the flights ahead of it is never used.
-    if @closes(number) > from {
+    closes = @closes(number, service)
+    if closes > from {
       timeline.set_from(from, :aircraft(number))
-      from = @closes(number)
+      from = closes
     }
   }
 
@@ -154,5 +172,7 @@ pub fn Plan.routing(self) -> Routing {
     }
   }
 
-  Routing { timelines: by_service(service => @winners.of(service).map(route => @timeline(route))) }
+  Routing {
+    timelines: by_service(service => @winners.of(service).map(route => @timeline(route, service))),
+  }
 }

@@ -46,8 +46,41 @@ test "every service needs routes of its own" {
   }
 }
 
+// EARLY has a cutoff before its own time, one after it and one at noon. CANCELED has some left
+// over.
+fn with_cutoffs() -> Plan {
+  var cut = flights()
+  cut[1].cutoffs = ByService {
+    express: minute("23:00"),
+    standard: minute("00:15"),
+    economy: minute("12:00"),
+  }
+
+  cut[2].cutoffs.express = minute("00:15")
+  cut[3].cutoffs = by_service(_ => minute("01:00"))
+  Plan(cut, sample().routes)
+}
+
+fn sort_by_cutoffs(line: Str) -> Text { "{with_cutoffs().chute(Parcel.parse(line))}" }
+
+test "a cutoff closes a first choice or a fallback for its service" {
+  expect sort_by_cutoffs("04123,express,22:59") == "chute 1"
+  expect sort_by_cutoffs("04123,express,23:00") == "chute 2"
+  expect sort_by_cutoffs("04123,express,00:14") == "chute 2"
+  expect sort_by_cutoffs("04123,express,00:15") == "hold"
+  expect sort_by_cutoffs("41230,express,23:00") == "hold"
+  expect sort_by_cutoffs("41230,standard,23:00") == "chute 1"
+  expect sort_by_cutoffs("41230,economy,12:00") == "hold"
+}
+
+test "a later cutoff doesn't reopen a flight that has closed or is canceled" {
+  expect sort_by_cutoffs("41230,standard,12:00") == "chute 1"
+  expect sort_by_cutoffs("41230,standard,23:29") == "chute 1"
+  expect sort_by_cutoffs("41230,standard,{each("23:30", "00:14")}") == "hold"
+}
+
 test "the routing of all parcels agrees with sorting them one by one" {
-  plan = sample()
+  plan = if each(false, true) { with_cutoffs() } else { sample() }
   routing = plan.routing()
   code = each(0, 35_999, 36_000, codes.count - 1)
   service = each(Service.all)
