@@ -93,6 +93,7 @@ hub.table is a whole one.
     route *            all      EAST      # codes, services, and flights in order of preference
     route 0*           express  EAST LATE
     route 04000-0B499  express  LATE
+    cutoff EAST standard,economy 01:00    # flight, services, and the first minute that's too late
 
 A route's codes are a prefix, a range or a single code, and digits come before letters. Its services
 are `all` or a list such as `standard,economy`. A parcel takes the first of its route's flights that's
@@ -100,6 +101,14 @@ still open, and goes to `hold` if none is.
 
 For each service, a route that lies inside another is an exception to it, wherever it stands. A table
 is refused if two routes overlap in any other way, or if it leaves a code with no route.
+
+A cutoff closes a flight early for some services, on every route that names it, whether as first
+choice or as a fallback. Above, the last economy parcel for EAST arrives at 00:59, and the last express
+one at 01:29. A cutoff of 12:00 keeps its services off the flight all night. The line may stand anywhere
+below its flight's, and a table is refused if two lines give a flight a cutoff for the same service.
+
+A cutoff never keeps a flight open past the time on the flight's own line, so put the latest service's
+time there. A flight that's canceled with 12:00 takes no parcels, whatever cutoffs it has.
 
 ## What's proved
 The proofs hold for every table and parcel. Each says what happens if a step finishes. That it does

@@ -377,6 +377,143 @@ test "a table's chute 99 isn't the old routine's hold" with scenarios {
   compare_with("--parcels night.csv", files, outcome => { expect outcome.stdout.ends_with(ending) })
 }
 
+const no_cutoffs = """
+  flight EAST 1 01:30
+  flight WEST 4 00:45
+  flight LATE 6 03:30
+  route * all EAST
+  route 7* express,standard WEST LATE
+  route 7* economy WEST
+
+  """
+
+const bagged = no_cutoffs + "cutoff WEST standard,economy 00:15  # bagged\n"
+
+// Checks that a table sends each parcel to the chute beside it.
+fn check_sorted(table: Str, sorted: [(Str, Str)]) {
+  with_tool(() => {
+    write_file("t.table", table)
+    expect run_command("sort t.table", input: sorted.map(row => "{row.0}\n").join(""))
+      == CommandResult { stdout: sorted.map(row => "{row.0} -> {row.1}\n").join("") }
+  })
+}
+
+test "from its cutoff on, a service takes the next open flight or is held" with scenarios {
+  check_sorted(bagged, [
+    ("71230,economy,00:14", "chute 4"),
+    ("71230,economy,00:15", "hold"),
+    ("71230,standard,00:14", "chute 4"),
+    ("71230,standard,00:15", "chute 6"),
+    ("71230,express,00:44", "chute 4"),
+    ("71230,express,00:45", "chute 6"),
+    ("04123,economy,01:29", "chute 1"),
+    ("7123,economy,00:14", "hand"),
+  ])
+}
+
+test "cutoffs are read within the night, above or below the routes, and apply to fallbacks"
+    with scenarios {
+  table = """
+    flight EAST 1 01:30
+    flight WEST 4 00:45
+    flight LATE 6 03:30
+    cutoff WEST economy 23:50
+    cutoff WEST standard 00:15
+    route * all EAST
+    route 7* express,standard WEST LATE
+    route 7* economy WEST
+    cutoff LATE standard 12:00
+    cutoff EAST all 01:00
+
+    """
+  check_sorted(table, [
+    ("71230,economy,23:49", "chute 4"),
+    ("71230,economy,23:50", "hold"),
+    ("71230,economy,00:10", "hold"),
+    ("71230,standard,23:50", "chute 4"),
+    ("71230,standard,00:15", "hold"),
+    ("71230,express,03:29", "chute 6"),
+    ("04123,express,00:59", "chute 1"),
+    ("04123,express,01:00", "hold"),
+  ])
+}
+
+test "a flight that's brought forward or canceled isn't kept open by its cutoffs" with scenarios {
+  closes = each("23:50", "12:00")
+  check_sorted(bagged.replace("00:45", closes), [
+    ("71230,economy,{closes}", "hold"),
+    ("71230,standard,00:14", "chute 6"),
+  ])
+}
+
+test "no parcel is sorted by a table with a wrong cutoff" with scenarios {
+  (table, reason): (Text, Str) = each(
+    (
+      no_cutoffs + "cutoff WEST standard,economy 00:15\ncutoff WEST economy 00:15\n",
+      "line 8: there's already a cutoff for economy on WEST",
+    ),
+    (
+      "flight EAST 1 01:30\ncutoff WEST economy 00:15\nflight WEST 4 00:45\nroute * all EAST WEST\n",
+      "line 2: no flight above this line is named WEST",
+    ),
+    (no_cutoffs + "cutoff WEST economy 0015\n", "line 7: \"0015\" isn't a time, as HH:MM"),
+  )
+  with_tool(() => {
+    write_file("t.table", table)
+    expect run_command("sort t.table", input: "71230,express,23:10\n")
+      == CommandResult { exit_code: 2, stderr: "chutes: t.table: {reason}\n" }
+  })
+}
+
+test "compare shows what a cutoff does, in codes and in parcels" with scenarios {
+  night = """
+    70000,standard,00:14
+    70000,standard,00:15
+    7Z999,economy,00:44
+    7Z999,economy,00:44
+    71230,economy,00:45
+    71230,express,00:30
+
+    """
+  files: List<(Str, Text)> = [
+    ("old.table", no_cutoffs),
+    ("new.table", bagged),
+    ("night.csv", night),
+  ]
+  expected = """
+    36,000 of 1,296,000 codes would get a different chute or flight, in 1 range.
+
+    Codes         Count  Services  Arriving     Old table       New table       Parcels
+
+    70000-7Z999  36,000  standard  00:15-00:44  chute 4 (WEST)  chute 6 (LATE)        1
+                         economy   00:15-00:44  chute 4 (WEST)  hold                  2
+
+    Parcels read: 6
+    Changed, in the ranges: 3
+    Changed, with a malformed code: 0
+
+    Chute           Before  After
+    chute 4 (WEST)       5      2
+    chute 6 (LATE)       0      1
+    hold                 1      3
+
+    """
+  compare_with("--from old.table --parcels night.csv", files, outcome => {
+    expect outcome == CommandResult { stdout: expected }
+  })
+}
+
+test "cutoffs that alter no answer are no change" with scenarios {
+  files: List<(Str, Text)> = [
+    ("old.table", no_cutoffs.replace("01:30", "01:00")),
+    ("new.table", no_cutoffs + "cutoff EAST all 01:00\ncutoff LATE economy 02:00\n"),
+  ]
+  expected = "0 of 1,296,000 codes would get a different chute or flight, in 0 ranges.\n"
+  compare_with("--from old.table", files, outcome => {
+    expect outcome == CommandResult { stdout: expected }
+  })
+}
+
 test "the help shows both of compare's options" with scenarios {
   with_tool(() => {
     help = run_command(each("--help", "compare --help")).stdout

@@ -2,9 +2,10 @@
 //
 //     flight EAST 1 01:30                  # name, chute, closing time
 //     route 0* express,standard EAST LATE  # codes, services, flights in order of preference
+//     cutoff EAST standard 01:00           # flight, services, closing time for those services
 import ./codes { Range }
-import ./night
-import ./parcels { ChuteNumber, Service }
+import ./night { Minute }
+import ./parcels { ChuteNumber, Service, by_service }
 import ./plan { Flawed, Flight, Plan }
 import ./routes { Route }
 
@@ -93,6 +94,10 @@ fn invalid(take message: LogLine) -> Invalid { Invalid { message } }
 
 fn parse_chute(word: Str) -> ChuteNumber? { ChuteNumber.of(try word.parse_digits(10)) }
 
+fn parse_time(word: Str) -> Minute {
+  night.parse(word) else fail invalid("{word} isn't a time, as HH:MM")
+}
+
 fn parse_services(word: Str) -> List<Service> {
   claim if succeeds {
     every service: Service { result.has(service) == names_service(word, service) }
@@ -118,7 +123,7 @@ fn Draft.add_flight(edit self, words: [Str]) {
 
   [_, name, chute, clock] = words else fail invalid("expected flight NAME CHUTE HH:MM")
   number = parse_chute(chute) else fail invalid("{chute} isn't a chute number, from 1 up")
-  closes = night.parse(clock) else fail invalid("{clock} isn't a time, as HH:MM")
+  closes = parse_time(clock)
   if @chutes_by_name.has(name) { fail invalid("there's already a flight named {name}") }
 
   // If flights shared a chute, a parcel for the open one could be loaded onto the closed one.
@@ -128,6 +133,10 @@ fn Draft.add_flight(edit self, words: [Str]) {
 
   @flights[number] = Flight { name, closes }
   @chutes_by_name[name] = number
+}
+
+fn Draft.chute_of(self, name: Str) -> ChuteNumber {
+  @chutes_by_name.get(name) else fail invalid("no flight above this line is named {name}")
 }
 
 fn Draft.add_route(edit self, words: [Str], line: Int) {
@@ -143,11 +152,22 @@ fn Draft.add_route(edit self, words: [Str], line: Int) {
   [_, pattern, services, _, ..] = words else fail invalid("expected route CODES SERVICES FLIGHT...")
   range = Range.parse(pattern)
     else fail invalid("{pattern} isn't a code, a prefix such as 4A*, or a range from low to high")
-  chutes: List<ChuteNumber> = words[3..].map(name => {
-    @chutes_by_name.get(name) else fail invalid("no flight above this line is named {name}")
-  })
-
+  chutes: List<ChuteNumber> = words[3..].map(name => @chute_of(name))
   @routes.push(Route { codes: range, services: parse_services(services), chutes, line })
+}
+
+fn Draft.add_cutoff(edit self, words: [Str]) {
+  [_, name, listed, clock] = words else fail invalid("expected cutoff FLIGHT SERVICES HH:MM")
+  number = @chute_of(name)
+  services = parse_services(listed)
+  cutoff = parse_time(clock)
+  earlier = @flights[number].cutoffs
+  if services.first_where(service => earlier.of(service) is not none) is some(taken) {
+    fail invalid("there's already a cutoff for {taken.name} on {name}")
+  }
+
+  @flights[number].cutoffs =
+    by_service(service => if services.has(service) { cutoff } else { earlier.of(service) })
 }
 
 fn Draft.add_line(edit self, text: Str, line: Int) {
@@ -163,7 +183,8 @@ fn Draft.add_line(edit self, text: Str, line: Int) {
     [] => {}
     ["flight", ..] => @add_flight(words)
     ["route", ..] => @add_route(words, line)
-    else => fail invalid("expected a line that starts with flight or route")
+    ["cutoff", ..] => @add_cutoff(words)
+    else => fail invalid("expected a line that starts with flight, route or cutoff")
   }
 }
 

@@ -17,7 +17,7 @@ fn complaint(line: Str) -> Text {
 
 test complaint {
   "route * all A"                      => "none"
-  "plane B 2 23:00"                    => "line 3: expected a line that starts with flight or route"
+  "plane B 2 23:00"                    => "line 3: expected a line that starts with flight, route or cutoff"
   "flight B 2"                         => "line 3: expected flight NAME CHUTE HH:MM"
   "flight B 0 23:00"                   => "line 3: \"0\" isn't a chute number, from 1 up"
   "flight B 9223372036854775808 23:00" => "line 3: \"9223372036854775808\" isn't a chute number, from 1 up"
@@ -30,6 +30,40 @@ test complaint {
   "route * all A B"                    => "line 3: no flight above this line is named B"
   "route * express A"                  => "no route covers 10000-ZZ999 for standard"
   "route 0Z000-ZZ999 all A"            => "lines 2 and 3 both cover 0Z000-0Z999 for express, and neither is an exception within the other"
+}
+
+test "a cutoff is read wherever it stands below its flight, even if no route uses it" {
+  read = parse(
+    "flight A 1 23:00\ncutoff A economy,economy 12:30 # twice\nflight B 2 01:00\nflight C 3 02:00\n"
+      + "route * all A\n\tcutoff B all 00:00#unused\r\ncutoff A express 11:59"
+  )
+  expect read.flights.values().map(flight => flight.cutoffs) == [
+    parcels.ByService { express: 1439, standard: none, economy: 30 },
+    by_service(_ => 720),
+    by_service(_ => none),
+  ]
+}
+
+test "a wrong cutoff is refused by its line" {
+  (line, reason) = each(
+    ("cutoff", "expected cutoff FLIGHT SERVICES HH:MM"),
+    ("cutoff A all # 22:00", "expected cutoff FLIGHT SERVICES HH:MM"),
+    ("cutoff A express economy 22:00", "expected cutoff FLIGHT SERVICES HH:MM"),
+    ("cutoff A all 22:00 22:30", "expected cutoff FLIGHT SERVICES HH:MM"),
+    ("cutoff a all 22:00", "no flight above this line is named a"),
+    ("cutoff B all 22:00\nflight B 2 23:00", "no flight above this line is named B"),
+    ("cutoff A economy,air 22:00", "\"air\" isn't express, standard or economy"),
+    ("cutoff A economy, 22:00", "\"\" isn't express, standard or economy"),
+    ("cutoff A all 24:00", "\"24:00\" isn't a time, as HH:MM"),
+  )
+  expect complaint(line) == "line 3: {reason}"
+}
+
+test "a second cutoff for a flight and a service is refused, whatever its time" {
+  first = "cutoff A {each("all", "economy", "economy,standard")} {each("12:00", "22:00", "23:30")}"
+  second = "cutoff A {each("economy", "economy,express")} 22:00"
+  expect complaint("{first}\nroute * all A\n{second}")
+    == "line 5: there's already a cutoff for economy on A"
 }
 
 test "a route isn't lost in a comment that ends with CR alone" {
