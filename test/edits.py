@@ -105,8 +105,9 @@ def check_replay(before, table, report, count):
         == expected_loads(before, table, old_loads, new_loads)
 
 
-for table, count in zip(sample_tables(), [1_000_000, 5_000, 5_000, 5_000, 5_000]):
-    tonight = edited(table)
-    before = OldTable(table, tonight)
-    check_replay(before, tonight, check_compare(before, tonight), count)
-    check_replay(Routine, tonight, run("compare", tonight.path), count)
+if __name__ == "__main__":
+    for table, count in zip(sample_tables(), [1_000_000, 5_000, 5_000, 5_000, 5_000]):
+        tonight = edited(table)
+        before = OldTable(table, tonight)
+        check_replay(before, tonight, check_compare(before, tonight), count)
+        check_replay(Routine, tonight, run("compare", tonight.path), count)

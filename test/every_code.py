@@ -43,7 +43,8 @@ def check_legacy():
     check_sorted(["legacy"], old_chutes, deal_codes(minutes))
 
 
-check_legacy()
-for table in sample_tables():
-    check_compare(Routine, table)
-    check_sort(table)
+if __name__ == "__main__":
+    check_legacy()
+    for table in sample_tables():
+        check_compare(Routine, table)
+        check_sort(table)

@@ -32,3 +32,16 @@ test "$(head -n 1 report)" = \
 # F0 closes at 12:00, so its 695 parcels are held on both sides.
 grep -qx 'Changed, in the ranges: 999,305' report
 grep -qx 'hold  *695  *695' report
+
+# A cutoff for every flight and service closes each one a minute early, which changes every code
+# whose flight ever opens.
+cp table cut
+awk '$1 == "flight" {
+  split("express standard economy", services)
+  for (n in services) print "cutoff", $2, services[n], (NR == 1 ? $4 : earlier)
+  earlier = $4
+}' table >> cut
+"$PROGRAM" compare cut --from table > report
+test "$(head -n 1 report)" = \
+  '1,295,100 of 1,296,000 codes would get a different chute or flight, in 1,295,100 ranges.'
+tail -n 1 report | grep -qx 'ZZ999  *1  all  *11:58-11:58  chute 1440 (F1439)  hold'

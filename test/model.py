@@ -1,4 +1,4 @@
-"""A plain model of the program on all 1,296,000 codes, which every_code.py and edits.py share.
+"""A plain model of the program on all 1,296,000 codes, which the scripts beside it share.
 
 The model has one byte for each code, which is its chute. It gets the old chutes by calling the C
 routine itself, and shares nothing with the program.
@@ -78,25 +78,34 @@ def either_side(edges, count):
 
 class Table:
     def __init__(self, path):
-        self.path, self.flights, self.routes = path, {}, []
+        self.path, self.flights, self.routes, self.service_cutoffs = path, {}, [], {}
         for line in path.read_text().splitlines():
             kind, *words = line.split("#")[0].split() or [""]
             if kind == "flight":
                 self.flights[words[0]] = (int(words[1]), NIGHT.index(words[2]))
             elif kind == "route":
                 self.routes.append((positions(words[0]), service_list(words[1]), words[2:]))
+            elif kind == "cutoff":
+                for service in service_list(words[1]):
+                    self.service_cutoffs[words[0], service] = NIGHT.index(words[2])
 
         self.cutoffs = {closes for _, closes in self.flights.values()}
+        self.cutoffs |= set(self.service_cutoffs.values())
         self.labels = {chute: f"chute {chute} ({name})" for name, (chute, _) in self.flights.items()}
         self.labels |= {HAND: "hand", HOLD: "hold"}
+
+    def is_open(self, name, service, minute):
+        has_closed = minute >= self.flights[name][1]
+        is_cut_off = minute >= self.service_cutoffs.get((name, service), len(NIGHT))
+        return not has_closed and not is_cut_off
 
     def chutes(self, service, minute):
         """Paints the routes from the widest to the narrowest."""
         chutes = bytearray(len(CODES))
         for codes, services, names in sorted(self.routes, key=lambda route: -len(route[0])):
             if service in services:
-                flights = [self.flights[name] for name in names]
-                chute = next((chute for chute, closes in flights if minute < closes), HOLD)
+                choices = (name for name in names if self.is_open(name, service, minute))
+                chute = next((self.flights[name][0] for name in choices), HOLD)
                 chutes[codes.start:codes.stop] = bytes([chute]) * len(codes)
         return chutes
 
