@@ -63,6 +63,39 @@ spec fn spells_route(words: [Str], route: Route, flights: Map<ChuteNumber, Fligh
     }
 }
 
+// Whether `words` are a cutoff for the flight with this name, and for this service among others.
+spec fn names_cutoff(words: [Str], name: Str, service: Service) -> Bool {
+  words.size == 4 and words[0] == "cutoff" and words[1] == name and names_service(words[2], service)
+}
+
+// Whether `words` are a cutoff that this flight has, for every service that they name.
+spec fn spells_cutoff(words: [Str], flight: Flight) -> Bool {
+  words.size == 4
+    and words[0] == "cutoff"
+    and words[1] == flight.name
+    and night.parse(words[3]) is some(cutoff)
+    and every service: Service {
+      if names_service(words[2], service) { flight.cutoffs.of(service) == cutoff }
+    }
+}
+
+spec fn has_cutoff(flights: Map<ChuteNumber, Flight>, name: Str, service: Service) -> Bool {
+  any _, flight in flights {
+    flight.name == name and flight.cutoffs.of(service) is not none
+  }
+}
+
+// Whether `later` is the same flight, though it may have gained cutoffs.
+spec fn extends(later: Flight, flight: Flight) -> Bool {
+  later.name == flight.name and later.closes == flight.closes and every service: Service {
+    flight.cutoffs.of(service) is none or later.cutoffs.of(service) == flight.cutoffs.of(service)
+  }
+}
+
+spec fn keeps_flights(later: Map<ChuteNumber, Flight>, flights: Map<ChuteNumber, Flight>) -> Bool {
+  every number, flight in flights { later.get(number) is some(kept) and extends(kept, flight) }
+}
+
 // Whether these flights and routes are what `lines` say, with nothing left out and nothing added.
 spec fn spells(lines: [Str], flights: Map<ChuteNumber, Flight>, listed: [Route]) -> Bool {
   (every at, line in lines { is_kept(words_of(line), at + 1, flights, listed) })
@@ -78,7 +111,7 @@ spec fn spells(lines: [Str], flights: Map<ChuteNumber, Flight>, listed: [Route])
     }
 }
 
-// Whether a line with these words is blank, or has its flight or its route.
+// Whether a line with these words is blank, or has its flight, its cutoff or its route.
 spec fn is_kept(
   words: [Str],
   line: Int,
@@ -87,7 +120,26 @@ spec fn is_kept(
 ) -> Bool {
   words.size == 0
     or (any number, flight in flights { spells_flight(words, number, flight) })
+    or (any _, flight in flights { spells_cutoff(words, flight) })
     or any route in listed { route.line == line }
+}
+
+// Whether there's just one line for each cutoff that the flights have, and none for any other.
+spec fn has_one_line_per_cutoff(lines: [Str], flights: Map<ChuteNumber, Flight>) -> Bool {
+  every name: Text {
+    every service: Service {
+      lines.count(line => names_cutoff(words_of(line), name, service))
+        == if has_cutoff(flights, name, service) { 1 } else { 0 }
+    }
+  }
+}
+
+// Later lines don't undo an earlier one.
+proof fn stays_kept(words: [Str], line: Int, earlier: Draft, later: Draft) {
+  require is_kept(words, line, earlier.flights, earlier.routes)
+  require keeps_flights(later.flights, earlier.flights)
+  require every route in earlier.routes { later.routes.has(route) }
+  claim is_kept(words, line, later.flights, later.routes)
 }
 
 fn invalid(take message: LogLine) -> Invalid { Invalid { message } }
@@ -157,6 +209,14 @@ fn Draft.add_route(edit self, words: [Str], line: Int) {
 }
 
 fn Draft.add_cutoff(edit self, words: [Str]) {
+  proved require words.size > 0 and words[0] == "cutoff"
+  claim @routes == old @routes
+  claim keeps_flights(@flights, old @flights)
+  claim every number, _ in @flights { (old @flights).has(number) }
+  claim if succeeds {
+    any _, flight in @flights { spells_cutoff(words, flight) }
+  }
+
   [_, name, listed, clock] = words else fail invalid("expected cutoff FLIGHT SERVICES HH:MM")
   number = @chute_of(name)
   services = parse_services(listed)
@@ -171,8 +231,32 @@ fn Draft.add_cutoff(edit self, words: [Str]) {
 }
 
 fn Draft.add_line(edit self, text: Str, line: Int) {
-  claim every number, flight in old @flights { @flights.get(number) == flight }
+  claim keeps_flights(@flights, old @flights)
+  claim every number, flight in @flights {
+    (old @flights).has(number) or spells_flight(words_of(text), number, flight)
+  }
+
   claim if succeeds { is_kept(words_of(text), line, @flights, @routes) }
+  claim if succeeds {
+    @routes == old @routes
+      or @routes.last() is some(route)
+        and @routes == old @routes + [route]
+        and route.line == line
+        and spells_route(words_of(text), route, @flights)
+  }
+
+  // The flights gain just the cutoffs that this line names, and had none of them before.
+  claim if succeeds {
+    every name: Text {
+      every service: Service {
+        if names_cutoff(words_of(text), name, service) {
+          has_cutoff(@flights, name, service) and not has_cutoff(old @flights, name, service)
+        } else {
+          has_cutoff(@flights, name, service) == has_cutoff(old @flights, name, service)
+        }
+      }
+    }
+  }
 
   if hides_a_line(text) {
     fail invalid("the comment has a line break in it that isn't LF or CR LF")
@@ -202,11 +286,13 @@ fn explain(flawed: Flawed) -> LogLine {
 
 pub fn parse(text: Str) -> Plan {
   claim if succeeds { spells(text.lines(), result.flights, result.routes) }
+  claim if succeeds { has_one_line_per_cutoff(text.lines(), result.flights) }
 
   var draft = Draft {}
   lines = text.lines()
   for index, line in lines {
     invariant spells(lines[..index], draft.flights, draft.routes)
+    invariant has_one_line_per_cutoff(lines[..index], draft.flights)
 
     spec earlier = draft
     draft.add_line(line, index + 1) catch e { fail invalid("line {index + 1}: {e.message}") }
@@ -214,6 +300,12 @@ pub fn parse(text: Str) -> Plan {
     // What was true of the earlier lines still is. Saying so keeps the proof quick.
     prove every at in 0..index {
       is_kept(words_of(lines[at]), at + 1, draft.flights, draft.routes)
+    } by {
+      stays_kept(words_of(lines[at]), at + 1, earlier, draft)
+    }
+
+    prove every number, flight in draft.flights {
+      any at in 0..=index { spells_flight(words_of(lines[at]), number, flight) }
     }
 
     prove every route in earlier.routes {
