@@ -124,16 +124,22 @@ from looking up each flight. It's only tested for the rest.
   chutes, closing times, codes, services and order of preference. No two flights share a chute or a
   name. That every well-written line is accepted, and that no comment hides the next line, are only
   tested.
+- Its cutoffs too are just those that its lines spell out, with their flights, services and times, and
+  no two lines give a flight one for the same service. That a cutoff above its flight's line is refused
+  is only tested.
 - Two whole parcels that have run together on one line are never taken for one. Any other line is
   read exactly when it has a service and an HH:MM time, and no field is altered beyond trimming its
   spaces. So if a parcel is cut short and runs into the next, the two may pass for one malformed code.
 
 **Sorting by a table** (`legacy` makes none of these promises)
 - Every valid code gets exactly one chute, for each service and at every minute. That's the first
-  open flight of its narrowest route, or hold if they've all closed.
+  flight of its narrowest route that's open for the service, or hold if none is. A flight is open until
+  its own time or its cutoff for that service, whichever comes first. With no such cutoff, only its own
+  time counts.
 - Malformed codes go to hand sorting, and valid ones on a readable line don't.
 - A parcel is never sent to a flight that has closed that night, on either side of midnight. That
   goes by the time on the parcel's line, and every flight opens again at 12:00.
+- A parcel that arrives at or after its service's cutoff for a flight isn't sent to that flight.
 - Routes are refused exactly when they have a gap or a clash, even a clash that a narrower route
   hides, and the one that's found is real.
 
@@ -169,6 +175,8 @@ only on the code, service and time, and changes only at noon and at the cutoffs 
   service. It runs `legacy`, and runs `sort` and `compare` on hub.table, two tables of ranges and two
   of prefixes. Its times are those on either side of each cutoff. test/edits.py edits each of those
   tables, and checks `--from` in the same way, and `--parcels` on up to a million parcels.
+  test/service_cutoffs.py adds cutoff lines to three of them, and checks `sort` and each form of
+  `compare`.
 - The order of the loads, and that none has two zeros.
 - Size. Comparing hub.table takes under half a second. A table with a route for each of the 1,296,000
   codes (test/largest.sh) takes about 6 seconds and 2 GB, and so does comparing two of them. A million
