@@ -111,64 +111,63 @@ A cutoff never keeps a flight open past the time on the flight's own line, so pu
 time there. A flight that's canceled with 12:00 takes no parcels, whatever cutoffs it has.
 
 ## What's proved
-The proofs hold for every table and parcel. Each says what happens if a step finishes. That it does
-finish, without a crash, is proved for choosing each code's route, choosing a parcel's chute and
-condensing the differences. It's also proved for listing a table's chutes for the comparison, apart
-from looking up each flight. It's only tested for the rest.
+These rules hold for every table and parcel. They're about the answers that the program works out.
+Reading files, passing what was read from one step to the next, and printing are only tested. That
+includes the report's rows, its flights' names and its counts of codes.
 
 **Reading**
-- A prefix covers exactly the codes that start with it, a range exactly those between its ends as
-  text, and a single code only itself. A pattern is rejected only if no code matches it. No two codes
-  are read as the same one.
-- If a table is accepted, its flights and routes are just those that its lines spell out, with their
-  chutes, closing times, codes, services and order of preference. No two flights share a chute or a
-  name. That every well-written line is accepted, and that no comment hides the next line, are only
-  tested.
-- Its cutoffs too are just those that its lines spell out, with their flights, services and times, and
-  no two lines give a flight one for the same service. That a cutoff above its flight's line is refused
-  is only tested.
-- Two whole parcels that have run together on one line are never taken for one. Any other line is
-  read exactly when it has a service and an HH:MM time, and no field is altered beyond trimming its
-  spaces. So if a parcel is cut short and runs into the next, the two may pass for one malformed code.
+- A prefix covers exactly the codes that start with it, a range exactly those between its ends, and a
+  single code only itself. Each is accepted as long as some code matches it. No two codes are read as
+  the same one.
+- An accepted table has just the flights, routes and cutoffs that its lines give. No two flights share
+  a chute or a name, and no two lines give a flight a cutoff for the same service.
+- A table's routes are refused exactly when they leave a gap or overlap wrongly, even where a narrower
+  route covers the overlap. The fault that's found is real.
+- Three things about tables are only tested: that every well-written line is accepted, that a cutoff
+  above its flight's line is refused, and that no comment hides the next line.
+- A parcel's line with four or more commas, as when two whole parcels run together, is never taken for
+  a parcel. Any other line is read exactly when it has a code field, a service and an HH:MM time, and
+  no field is altered beyond trimming its spaces. So a parcel that's cut short and runs into the next
+  may pass for one malformed code, with no message.
 
 **Sorting by a table** (`legacy` makes none of these promises)
-- Every valid code gets exactly one chute, for each service and at every minute. That's the first
-  flight of its narrowest route that's open for the service, or hold if none is. A flight is open until
-  its own time or its cutoff for that service, whichever comes first. With no such cutoff, only its own
-  time counts.
+- Every valid code gets exactly one chute, for each service and at every minute. That's the first open
+  flight of its narrowest route, or hold if none is open. A flight is open until its own time or its
+  cutoff for that service, whichever comes first.
 - Malformed codes go to hand sorting, and valid ones on a readable line don't.
-- A parcel is never sent to a flight that has closed that night, on either side of midnight. That
-  goes by the time on the parcel's line, and every flight opens again at 12:00.
-- A parcel that arrives at or after its service's cutoff for a flight isn't sent to that flight.
-- Routes are refused exactly when they have a gap or a clash, even a clash that a narrower route
-  hides, and the one that's found is real.
+- A parcel is never sent to a flight that has closed, nor to one at or after its service's cutoff.
+  Both go by the time on the parcel's line, within one night: every flight opens again at 12:00.
 
-**Comparing**
-- The survey keeps each answer of the C routine at the right code, service and minute.
-- A parcel with a valid code is listed exactly when `sort` would send it somewhere other than the C
-  routine does, and then with both of those chutes. So the ranges contain all the changed codes and no
-  others, and what a range says is right for every code in it. Malformed codes aren't compared.
-- Between two tables, the same holds of every parcel that `sort` would give a different chute or a
-  flight with a different name.
+**Comparing** (valid codes only)
+- Against the C routine, a parcel is listed exactly when `sort` would send it down a different chute,
+  and then with both chutes. No proof can see into C, so this assumes that the routine's answer depends
+  only on the code, service and time, and changes only at noon and at the closing times that it lists.
+- Between two tables, a parcel is listed exactly when `sort` would give it a different chute or a
+  flight with a different name, and then with both chutes.
+- So the ranges contain all the changed codes and no others, and a range's changes are right for every
+  code in it.
 - The ranges are in order and don't overlap, and two that touch have different changes. The same goes
-  for the times that a range has for each service.
-
-No proof can see into C. The first two points on comparing assume that the routine's answer depends
-only on the code, service and time, and changes only at noon and at the cutoffs that it lists.
+  for a range's times, for each service.
 
 **Replaying**
-- Counting a parcel adds one to a single load on each side, just where `sort` or `legacy` would send
-  it. Counting an unreadable line adds one to hand on both. Before and After each add up to the parcels
-  read. That each line of the file is counted, and only once, is only tested.
-- A parcel counts as changed in the ranges exactly when they list it, and then for just the range,
-  service and times that do. Those counts add up to the total. Adding up the services that share a row
-  is only tested.
+- A parcel that's counted adds one to Before and one to After, just where `sort` or `legacy` would send
+  it. An unreadable line adds one to hand in both. Each column adds up to the parcels read. That every
+  line of the file is counted, and just once, is only tested.
+- A parcel counts as changed in the ranges exactly when they list it, and then under its own range,
+  service and times. Those counts add up to the total. Adding up the services that share a row is only
+  tested.
 - A parcel counts as changed with a malformed code exactly when its code is malformed and the two sides
   send it to different places.
 
+**Finishing**
+- Three steps are proved to finish without a crash: finding each code's route, choosing a parcel's
+  chute from a table, and turning the two sides' chutes into ranges. So is working out all of a
+  table's chutes for `compare`, apart from looking up each flight. The other steps are proved right
+  if they finish, and that they do is only tested.
+
 ## What's only tested
 - The C routine, the glue that calls it, and reading its 0 and 99 as hand and hold. test/cutoffs.sh
-  checks the assumption about cutoffs, on every code, service and minute.
+  checks the assumption about its closing times, on every code, service and minute.
 - The commands around the proved parts: reading files, passing each line on, sending an unreadable
   one to hand sorting, printing, messages and exit codes. The proofs stop before anything is printed.
   test/every_code.py checks the output against a separate model, on all 1,296,000 codes and for each
@@ -183,5 +182,5 @@ only on the code, service and time, and changes only at noon and at the cutoffs 
   parcels add under a second between tables, and about 2 seconds with the C routine.
 
 ## What's checked as it runs
-The C routine runs in a sandbox. The survey stops unless it gives one answer for each code, and its
-cutoffs are clock times.
+The C routine runs in a sandbox. `compare` stops unless the routine gives one answer for each code, and
+its closing times are clock times.
