@@ -36,3 +36,41 @@
   the C routine's process stops `legacy` with a panic and exit code 101, and gives no wrong chute.
 - Size: 648,000 nested routes, 200,000 flights with a cutoff each, a route of 30 flights with 100,000
   exceptions, and a million parcels. The worst runs took 12 seconds and 2.3 GB.
+
+## 2027-01-09, at 567239c: a second look, and no bug found
+
+### For the owner to decide
+The four questions above are still open. These are new.
+
+5. **Joining two parcels files can send a good parcel to hand sorting, with no message.** A file that's
+   saved with a byte-order mark is read properly, but only the first mark is dropped. Put the mark and
+   `71230,express,23:10` in a.csv, and run `cat a.csv a.csv | tmp/main sort hub.table`. The two lines
+   look the same, but the first gets chute 4 and the second gets hand, with exit code 0. A replay
+   counts the second as hand on both sides. Joining files is the way around question 4. Should a mark
+   be dropped at the start of any line?
+6. **With `--from` given twice, only the last table counts,** as with `--parcels` in question 4. With
+   README.md's tonight.table, `compare tonight.table --from hub.table --from tonight.table` says that 0
+   codes change, with no message, though 1,008,000 differ from hub.table. Should it be refused?
+7. **One byte in a comment can stop a table, and the message names no line.** Add `# Zürich` to
+   hub.table and save it as Windows-1252. It's refused with "it isn't UTF-8 text" and exit code 2.
+   Should the message name the line, or README.md say that a table has to be UTF-8?
+
+### What was tried
+- The report, read back as a supervisor would read it, at every minute and for each service: 150 random
+  tables, each with 12 codes at the edges of routes, which makes 7.8 million parcels. `sort` and the
+  report's rows, counts and loads all matched a new model, or `legacy` for the C routine's side. Flights
+  had names such as `東京`, `A,B`, `00:15` and `hand`.
+- On those tables, swapping the two sides swapped the answers, and shuffling the routes and cutoffs
+  changed nothing. Without their cutoffs, `sort` and `compare` printed the same bytes as the program
+  from before the ticket (0f5d9e9).
+- Wrong, repeated, empty and misplaced arguments, folders, file names that aren't UTF-8, and one pipe
+  named as two files. Starting through a link or the PATH, with no environment, or without main.foreign.
+- Terminals, a hang-up, sockets, non-blocking pipes, a stalled or full standard error, signals, `nohup`,
+  and output added to the file being read. No answer was lost without a message or a failing exit code.
+- Ten million parcels through each command, with no growth in memory. `legacy` left idle for five
+  minutes, on one core, and eight at once. A route with a flight for every minute and 2,000 exceptions
+  gave a report of 5.8 million lines in 6 seconds.
+- A route or a cutoff above its flight's line, a table given twice, no-break spaces, and odd chute
+  numbers, times and patterns. Quoted CSV, headers and a scanner's framing bytes go to hand sorting.
+- With files limited to 1 KB (`ulimit -f 1`), calling the C routine panics, and wrongly blames too many
+  open files. It works with 1 MB, so this isn't counted as a bug.
