@@ -514,6 +514,27 @@ test "cutoffs that alter no answer are no change" with scenarios {
   })
 }
 
+const later_west = no_cutoffs.replace("00:45", "01:15")
+
+test "an option that's given twice is refused, even with the same file" with scenarios {
+  files: List<(Str, Text)> = [
+    ("old.table", no_cutoffs),
+    ("new.table", later_west),
+    ("a.csv", "71230,express,00:50\n"),
+    ("b.csv", "04123,express,23:10\n"),
+  ]
+  (options, repeated) = each(
+    ("--parcels a.csv --from old.table --parcels b.csv", "--parcels"),
+    ("--from old.table --parcels=a.csv --parcels a.csv", "--parcels"),
+    ("--from old.table --from=new.table", "--from"),
+    ("--from old.table --from old.table", "--from"),
+  )
+  compare_with(options, files, outcome => {
+    expect outcome.exit_code == 2 and outcome.stdout == ""
+    expect outcome.stderr.contains("{repeated} was given twice")
+  })
+}
+
 test "the help shows both of compare's options" with scenarios {
   with_tool(() => {
     help = run_command(each("--help", "compare --help")).stdout
