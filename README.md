@@ -41,7 +41,8 @@ In the report, each changed code is in one range, and the range's rows give ever
 arrival time at which its answer differs. Ranges of codes and of times include both ends.
 
 The exit code is 1 if a parcel's line couldn't be read, and 2 for a wrong command, table or file.
-If the output can't be written, as on a full disk, the command says so and stops at once, with 2.
+An option that's given twice is a wrong command, even with the same file. If the output can't be
+written, as on a full disk, the command says so and stops at once, with 2.
 
 ## What an edit does
 `compare TABLE --from OLD` compares with the table OLD, in place of the older routine. An answer has

@@ -135,7 +135,7 @@ fn run(command: Command) -> u8 {
 }
 
 fn main() -> u8 {
-  command = cli.read<Command>("chutes") catch e { return cli.report(e) }
+  command = cli.read<Command>("chutes", reject_repeats: true) catch e { return cli.report(e) }
   run(command) catch failure {
     match failure {
       table_file.Invalid(e) => io.report(2, "chutes: {e.message}")
