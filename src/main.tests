@@ -535,6 +535,25 @@ test "an option that's given twice is refused, even with the same file" with sce
   })
 }
 
+const mark = "\u{feff}"
+
+test "byte-order marks at the start of a line are no part of its parcel" with scenarios {
+  input = "{mark}{mark}71230,express,23:10\r\n{mark}71230,express,23:10\r\n{mark}\r\n"
+    + "{mark}{mark}{mark}04123,economy,01:29\n712{mark}30,express,23:10\n {mark}71230,express,23:10"
+  expected = """
+    71230,express,23:10 -> chute 4
+    71230,express,23:10 -> chute 4
+    04123,economy,01:29 -> chute 1
+    712{mark}30,express,23:10 -> hand
+     {mark}71230,express,23:10 -> hand
+
+    """
+  with_tool(() => {
+    write_file("t.table", no_cutoffs)
+    expect run_command("sort t.table", input) == CommandResult { stdout: expected }
+  })
+}
+
 test "the help shows both of compare's options" with scenarios {
   with_tool(() => {
     help = run_command(each("--help", "compare --help")).stdout
