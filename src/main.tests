@@ -554,6 +554,39 @@ test "byte-order marks at the start of a line are no part of its parcel" with sc
   })
 }
 
+// Every kind of line that a file of parcels can have.
+table Line     | text: Str {
+  flown        | "04123,express,23:10"
+  moved        | "71230,economy,01:00"
+  padded       | " 71230 ,express,00:50\r"
+  malformed    | "4123,express,23:10"
+  no_code      | ",express,23:10"
+  unreadable   | "04123"
+  run_together | "04123,express,23:1071230,express,23:10"
+  empty        | ""
+  blank        | " \r"
+}
+
+type MarkCount = Int where 0 <= it <= 3
+type MarkedLines = List<(MarkCount, Line)> where it.size <= 6
+
+test "every command answers alike with or without marks at the starts of lines" (lines: MarkedLines)
+    with scenarios {
+  plain = lines.map(((_, line)) => line.text).join("\n")
+  marked = lines.map(((count, line)) => mark.repeat(count) + line.text).join("\n")
+  with_tool(() => {
+    write_file("old.table", no_cutoffs)
+    write_file("new.table", later_west)
+    for command in ["sort new.table", "legacy", "compare new.table --from old.table --parcels"] {
+      write_file("night.csv", plain)
+      expected = run_command("{command} night.csv")
+      write_file("night.csv", marked)
+      expect run_command("{command} night.csv") == expected
+      expect expected.exit_code <= 1
+    }
+  })
+}
+
 test "the help shows both of compare's options" with scenarios {
   with_tool(() => {
     help = run_command(each("--help", "compare --help")).stdout
