@@ -27,6 +27,7 @@
     any route, whether as first choice or as a fallback.
 12. A table without cutoffs goes by its flights' times alone, and a cutoff touches no other service
     and no other flight.
+13. A parcel gets the same answer with or without byte-order marks at the start of its line.
 
 ## Decided by the owner
 - A parcel has a time and no date, so a night runs from 12:00 to 11:59. A parcel at 23:50 is in time
@@ -56,6 +57,8 @@
 - A line with four or more commas is taken for parcels that have run together. It goes to hand sorting
   as a whole, with a message. One stray comma in a code just makes it malformed.
 - Blank lines among the parcels are skipped, and spaces around a field are ignored.
+- Byte-order marks at the very start of a parcel's line aren't echoed, and a line that's blank without
+  them is skipped. A mark anywhere else, even after a space, is part of its field.
 - Each parcel's line is echoed with its chute, with control characters and invalid bytes replaced.
 - A table is refused if a comment runs on past a line break other than LF or CR LF, such as CR alone.
 - Each flight has a name and a chute of its own, and is declared above the routes that name it.

@@ -33,7 +33,8 @@ which has to stay beside it.
 
 A parcel is a line of `CODE,SERVICE,HH:MM`, from standard input or a file. A code is two digits or
 capital letters and then three digits. The service is express, standard or economy. A night runs
-from 12:00 to 11:59.
+from 12:00 to 11:59. Byte-order marks at the very start of a line are no part of it, so files that a
+spreadsheet saved can be joined with `cat`.
 
 `sort` reads the table once, when it starts. Restart it to take up an edit, such as a canceled flight.
 

@@ -52,8 +52,9 @@ fn next_line(edit input: io.Reader) -> List<u8>? {
 fn read_parcels(file: cli.File?, handle: fn([u8], Parcel?)) -> u8 {
   var input = io.reader_or_stdin(file?.path())
   var line_number = 0, exit_code: u8 = 0
-  while next_line(edit input) is some(line) {
+  while next_line(edit input) is some(scanned) {
     line_number += 1
+    line = parcels.without_marks(scanned)
     if line.trim().is_empty() { continue }
 
     parcel: Parcel? = Parcel.parse(line) catch problem {

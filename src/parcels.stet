@@ -71,6 +71,21 @@ pub table Unreadable | message: LogLine {
   arrival            | "the arrival time isn't HH:MM"
 }
 
+const byte_order_mark = "\u{feff}"
+
+// Drops the byte-order marks at the very start of a line. Joining files leaves them on any line.
+pub fn without_marks(line: [u8]) -> [u8] {
+  // Nothing but marks is dropped, and none is left at the start.
+  claim line
+    == byte_order_mark.bytes.repeat((line.size - result.size) / byte_order_mark.size) + result
+  claim not result.starts_with(byte_order_mark)
+
+  var rest = line
+  while rest.strip_prefix(byte_order_mark) is some(after) { rest = after }
+
+  rest
+}
+
 // Whether `line` has these three fields. Only the code can have a comma in it.
 spec fn has_fields(line: [u8], code: [u8], name: [u8], clock: [u8]) -> Bool {
   line == code + "," + name + "," + clock and not name.has(',') and not clock.has(',')
