@@ -554,6 +554,76 @@ test "byte-order marks at the start of a line are no part of its parcel" with sc
   })
 }
 
+test "a line that's cut short and runs into the next is reported, unless it's cut in its code"
+    with scenarios {
+  input = "04171230,express,23:10\n{mark}\n04123,exp71230,express,23:10\n71230,express,00:45\n"
+  stdout = """
+    04171230,express,23:10 -> hand
+    04123,exp71230,express,23:10 -> hand
+    71230,express,00:45 -> chute 6
+
+    """
+  stderr = "chutes: line 3: the line has the fields of more than one parcel\n"
+  with_tool(() => {
+    write_file("t.table", no_cutoffs)
+    expect run_command("sort t.table", input) == CommandResult { exit_code: 1, stdout, stderr }
+  })
+}
+
+test "legacy doesn't give the routine a line with three commas" with scenarios {
+  input = "04123,express,23:10\n04123,71230,express,23:10\n{mark}71230,express,23:10\n"
+  stdout = """
+    04123,express,23:10 -> chute 2
+    04123,71230,express,23:10 -> hand
+    71230,express,23:10 -> chute 4
+
+    """
+  stderr = "chutes: line 2: the line has the fields of more than one parcel\n"
+  with_tool(() => {
+    expect run_command("legacy", input) == CommandResult { exit_code: 1, stdout, stderr }
+  })
+}
+
+test "a replay counts a line with three commas once, as hand on both sides" with scenarios {
+  night = """
+    {mark}71230,express,00:50
+    {mark}71230,economy,01:00
+    {mark}
+    04123,exp71230,express,00:50
+    04123,express,23:10
+
+    """
+  files: List<(Str, Text)> = [
+    ("old.table", no_cutoffs),
+    ("new.table", later_west),
+    ("night.csv", night),
+  ]
+  stdout = """
+    36,000 of 1,296,000 codes would get a different chute or flight, in 1 range.
+
+    Codes         Count  Services          Arriving     Old table       New table       Parcels
+
+    70000-7Z999  36,000  express,standard  00:45-01:14  chute 6 (LATE)  chute 4 (WEST)        1
+                         economy           00:45-01:14  hold            chute 4 (WEST)        1
+
+    Parcels read: 4
+    Changed, in the ranges: 2
+    Changed, with a malformed code: 0
+
+    Chute           Before  After
+    chute 1 (EAST)       1      1
+    chute 4 (WEST)       0      2
+    chute 6 (LATE)       1      0
+    hold                 1      0
+    hand                 1      1
+
+    """
+  stderr = "chutes: line 4: the line has the fields of more than one parcel\n"
+  compare_with("--from old.table --parcels night.csv", files, outcome => {
+    expect outcome == CommandResult { exit_code: 1, stdout, stderr }
+  })
+}
+
 // Every kind of line that a file of parcels can have.
 table Line     | text: Str {
   flown        | "04123,express,23:10"
