@@ -95,11 +95,11 @@ spec fn has_enough_fields(text: [u8]) -> Bool { text.count_of(',') >= 2 }
 
 // Reads CODE,SERVICE,HH:MM. It starts from the right, since a garbled code may have a comma in it.
 pub fn Parcel.parse(line: [u8]) -> Parcel {
-  claim if succeeds { has_enough_fields(line) }
+  claim if succeeds { line.count_of(',') == 2 }
 
-  // Two parcels that have run together, whatever is between them, are never taken for one.
+  // A line that's whole, or cut short anywhere after its first comma, never swallows the next one.
   claim every at in 0..line.size {
-    if has_enough_fields(line[..at]) and has_enough_fields(line[at..]) { fails }
+    if line[..at].has(',') and has_enough_fields(line[at..]) { fails }
   }
 
   // Any other line is read just if it has a service and a time, whatever its code is, and no field
