@@ -19,7 +19,7 @@
 6. What the report says about a range is true of every code in it, at every minute that it names.
 7. A prefix covers exactly the codes that start with it, and a range exactly those between its ends.
 8. A table with a gap or a clash is refused, even if a narrower route covers all of the overlap.
-9. No whole parcel, and no answer, is lost without a message.
+9. No whole parcel, and no answer, is lost without a message, within the limits that README.md gives.
 10. A replay counts each parcel once on each side, just where `sort` or `legacy` would send it. So
     Before and After each add up to the parcels read, and the Parcels column adds up to those changed
     in the ranges.
@@ -28,6 +28,7 @@
 12. A table without cutoffs goes by its flights' times alone, and a cutoff touches no other service
     and no other flight.
 13. A parcel gets the same answer with or without byte-order marks at the start of its line.
+14. A line with more than two commas is never taken for one parcel.
 
 ## Decided by the owner
 - A parcel has a time and no date, so a night runs from 12:00 to 11:59. A parcel at 23:50 is in time
@@ -54,8 +55,6 @@
 ## Other rules that a user would notice
 - A parcel whose service or time can't be read goes to hand sorting, with a message, and the rest are
   still sorted. A malformed code alone is routine, and gets no message.
-- A line with four or more commas is taken for parcels that have run together. It goes to hand sorting
-  as a whole, with a message. One stray comma in a code just makes it malformed.
 - Blank lines among the parcels are skipped, and spaces around a field are ignored.
 - Byte-order marks at the very start of a parcel's line aren't echoed, and a line that's blank without
   them is skipped. A mark anywhere else, even after a space, is part of its field.

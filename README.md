@@ -36,6 +36,10 @@ capital letters and then three digits. The service is express, standard or econo
 from 12:00 to 11:59. Byte-order marks at the very start of a line are no part of it, so files that a
 spreadsheet saved can be joined with `cat`.
 
+A line with more than two commas can't be read, since it may be one that was cut short and ran into
+the next. It goes to hand sorting as a whole, with a message. But a line that's cut before its first
+comma, as in `04171230,express,23:10`, passes for one parcel with a malformed code, and gets no message.
+
 `sort` reads the table once, when it starts. Restart it to take up an edit, such as a canceled flight.
 
 In the report, each changed code is in one range, and the range's rows give every service and
@@ -127,10 +131,9 @@ includes the report's rows, its flights' names and its counts of codes.
   route covers the overlap. The fault that's found is real.
 - Three things about tables are only tested: that every well-written line is accepted, that a cutoff
   above its flight's line is refused, and that no comment hides the next line.
-- A parcel's line with four or more commas, as when two whole parcels run together, is never taken for
-  a parcel. Any other line is read exactly when it has a code field, a service and an HH:MM time, and
-  no field is altered beyond trimming its spaces. So a parcel that's cut short and runs into the next
-  may pass for one malformed code, with no message.
+- A line with more than two commas is never taken for a parcel. So one that's whole, or cut short
+  after its first comma, never swallows the next. Any other line is read exactly when it has a code
+  field, a service and an HH:MM time, and no field is altered beyond trimming its spaces.
 
 **Sorting by a table** (`legacy` makes none of these promises)
 - Every valid code gets exactly one chute, for each service and at every minute. That's the first open

@@ -86,14 +86,14 @@ pub fn without_marks(line: [u8]) -> [u8] {
   rest
 }
 
-// Whether `line` has these three fields. Only the code can have a comma in it.
+// Whether `line` has these three fields, and no more.
 spec fn has_fields(line: [u8], code: [u8], name: [u8], clock: [u8]) -> Bool {
-  line == code + "," + name + "," + clock and not name.has(',') and not clock.has(',')
+  line == code + "," + name + "," + clock and not (code.has(',') or name.has(',') or clock.has(','))
 }
 
 spec fn has_enough_fields(text: [u8]) -> Bool { text.count_of(',') >= 2 }
 
-// Reads CODE,SERVICE,HH:MM. It starts from the right, since a garbled code may have a comma in it.
+// Reads CODE,SERVICE,HH:MM.
 pub fn Parcel.parse(line: [u8]) -> Parcel {
   claim if succeeds { line.count_of(',') == 2 }
 
@@ -102,12 +102,12 @@ pub fn Parcel.parse(line: [u8]) -> Parcel {
     if line[..at].has(',') and has_enough_fields(line[at..]) { fails }
   }
 
-  // Any other line is read just if it has a service and a time, whatever its code is, and no field
-  // is altered.
+  // A line of three fields is read just if it has a service and a time, whatever its code is, and
+  // no field is altered.
   claim every code: List<u8> {
     every name: List<u8> {
       every clock: List<u8> {
-        if has_fields(line, code, name, clock) and not has_enough_fields(code) {
+        if has_fields(line, code, name, clock) {
           if Service.parse(name.trim()) is some(service)
               and night.parse(clock.trim()) is some(arrival) {
             succeeds
@@ -124,11 +124,11 @@ pub fn Parcel.parse(line: [u8]) -> Parcel {
 
   (rest, some(clock)) = line.cut_last(',') else fail Unreadable.fields
   (code, some(name)) = rest.cut_last(',') else fail Unreadable.fields
-  if code.count(byte => byte == ',') >= 2 { fail Unreadable.run_together }
+  if code.has(',') { fail Unreadable.run_together }
   service = Service.parse(name.trim()) else fail Unreadable.service
   arrival = night.parse(clock.trim()) else fail Unreadable.arrival
   prove line == code + "," + name + "," + clock
-  prove line.count_of(',') <= 3
+  prove line.count_of(',') == 2
   prove every at in 0..line.size {
     line[..at].count_of(',') + line[at..].count_of(',') == line.count_of(',')
   } by {

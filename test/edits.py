@@ -12,7 +12,8 @@ from pathlib import Path
 from model import (CODES, HAND, HOLD, NIGHT, SERVICES, OldTable, Routine, Table, check_compare,
                    either_side, read_report, run, sample_tables)
 
-MALFORMED = ["4123", "96700x", "qa123", "0", "", "71,230", "712300"]
+MALFORMED = ["4123", "96700x", "qa123", "0", "", "71;230", "712300"]
+UNREADABLE = ["71230,overnight,23:10", "71,230,express,23:10", "04123,exp71230,express,23:10"]
 
 
 def edited(table):
@@ -60,8 +61,8 @@ def check_replay(before, table, report, count):
     """Replays at least `count` parcels, which has to add the model's counts to the plain report."""
     _, ranges, rows = read_report(report, before, table)
     drawn = draw_parcels(before, table, ranges, count)
-    lines, changed, malformed = ["71230,overnight,23:10"], 0, 0
-    old_loads, new_loads = Counter([HAND]), Counter([HAND])
+    lines, changed, malformed = list(UNREADABLE), 0, 0
+    old_loads, new_loads = Counter({HAND: len(UNREADABLE)}), Counter({HAND: len(UNREADABLE)})
     for (service, minute), codes in drawn.items():
         texts = [CODES[code] for code in codes] + MALFORMED
         lines += [f"{text},{service},{NIGHT[minute]}" for text in texts]
@@ -86,7 +87,7 @@ def check_replay(before, table, report, count):
     Path("night.csv").write_text("\n".join(lines))
     command = [os.environ["PROGRAM"], "compare", table.path, *before.options, "--parcels", "night.csv"]
     outcome = subprocess.run(command, capture_output=True, text=True)
-    assert outcome.returncode == 1 and outcome.stderr.count("\n") == 1, outcome.stderr
+    assert outcome.returncode == 1 and outcome.stderr.count("\n") == len(UNREADABLE), outcome.stderr
 
     *listed, totals, loads = outcome.stdout.split("\n\n")
     summary, *plain = filter(None, report.splitlines())
