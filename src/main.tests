@@ -446,6 +446,42 @@ test "a flight that's brought forward or canceled isn't kept open by its cutoffs
   ])
 }
 
+fn closes_first(table: Str, line: Int, closes: Str) -> Text {
+  "chutes: {table}: line {line}: the cutoff has no effect, since the flight closes first, "
+    + "at {closes}\n"
+}
+
+test "sort reports a cutoff that's later than its flight's time, and goes by the earlier"
+    with scenarios {
+  table = no_cutoffs + "cutoff WEST standard 23:50\ncutoff WEST express,economy 11:50\n"
+  input = "71230,economy,00:30\n71230,economy,00:45\n71230,express,00:50\n71230,standard,23:50\n"
+  stdout = """
+    71230,economy,00:30 -> chute 4
+    71230,economy,00:45 -> hold
+    71230,express,00:50 -> chute 6
+    71230,standard,23:50 -> chute 6
+
+    """
+  with_tool(() => {
+    write_file("t.table", table)
+    expect run_command("sort t.table", input)
+      == CommandResult { stdout, stderr: closes_first("t.table", 8, "00:45") }
+  })
+}
+
+test "compare reports a later cutoff in the old table, and not one at its flight's own time"
+    with scenarios {
+  files: List<(Str, Text)> = [
+    ("old.table", no_cutoffs + "cutoff WEST express 01:00\n"),
+    ("new.table", no_cutoffs + "cutoff WEST express 00:45\n"),
+  ]
+  stdout = "0 of 1,296,000 codes would get a different chute or flight, in 0 ranges.\n"
+  stderr = closes_first("old.table", 7, "00:45")
+  compare_with("--from old.table", files, outcome => {
+    expect outcome == CommandResult { stdout, stderr }
+  })
+}
+
 test "no parcel is sorted by a table with a wrong cutoff" with scenarios {
   (table, reason): (Text, Str) = each(
     (
