@@ -482,6 +482,54 @@ test "compare reports a later cutoff in the old table, and not one at its flight
   })
 }
 
+// These are in the order of the night.
+table Time        | text: Str {
+  noon            | "12:00"
+  after_noon      | "12:01"
+  before_midnight | "23:59"
+  midnight        | "00:00"
+  after_midnight  | "00:01"
+  last            | "11:59"
+}
+
+data DrawnFlight { closes: Time, express: Time?, slower: Time? }
+type DrawnFlights = List<DrawnFlight> where 1 <= it.size <= 3
+
+// Writes a table whose route uses only the first flight, and returns the messages that it's due.
+fn write_cutoffs(name: Str, flights: [DrawnFlight]) -> Text {
+  var lines: List<Text> = ["# Tonight", ""], messages = ""
+  for at, flight in flights { lines.push("flight F{at} {at + 1} {flight.closes.text}") }
+
+  lines.push("route * all F0")
+  for at, flight in reverse flights {
+    for (services, drawn) in [("express", flight.express), ("standard,economy", flight.slower)] {
+      cutoff = drawn else continue
+      lines.push("cutoff F{at} {services} {cutoff.text}")
+      if flight.closes != :noon and Int(cutoff) > Int(flight.closes) {
+        messages.add(closes_first(name, lines.size, flight.closes.text))
+      }
+    }
+  }
+
+  write_file(name, lines.join("\n"))
+  messages
+}
+
+test "just the cutoffs that are too late get a message, one each, ahead of the parcels'" (
+  before: DrawnFlights,
+  tonight: DrawnFlights,
+) with scenarios {
+  unreadable = "chutes: line 1: expected CODE,SERVICE,HH:MM\n"
+  with_tool(() => {
+    old_messages = write_cutoffs("old.table", before)
+    new_messages = write_cutoffs("new.table", tonight)
+    write_file("night.csv", "04123\n")
+    expect run_command("sort new.table night.csv").stderr == new_messages + unreadable
+    expect run_command("compare new.table --from old.table --parcels night.csv").stderr
+      == new_messages + old_messages + unreadable
+  })
+}
+
 test "no parcel is sorted by a table with a wrong cutoff" with scenarios {
   (table, reason): (Text, Str) = each(
     (
