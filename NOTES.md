@@ -1,12 +1,7 @@
 # Notes
 
 ## Open questions about the spec
-- **Should a cutoff be able to keep a flight open past the time on its own line?** The ticket says that
-  a cutoff is used in place of that time, but the spec says that a parcel is never sent to a flight
-  that has closed (rule 3). They clash when the cutoff is the later of the two, and there rule 3 is
-  kept: the table is accepted, with no message, and the earlier time counts. So a flight that's brought
-  forward, or canceled with 12:00, takes no parcels on the strength of a cutoff left in the table. To
-  give express longer, put its time on the flight's line, and give the other services a cutoff.
+None.
 
 ## Rules that must always hold
 1. Every valid code gets exactly one chute, for each service and at every time of night.
@@ -51,6 +46,8 @@
 - 99 is only the older routine's word for hold. A table may give chute 99 to a flight.
 - No scanner ends its lines with CR alone, so only LF or CR LF ends a line.
 - `sort` reads the table once, and has to be restarted to take up an edit.
+- A cutoff can't keep a flight open past the time on the flight's own line. A table with such a cutoff
+  is accepted, the earlier time counts, and the line gets a message unless the flight is canceled.
 
 ## Other rules that a user would notice
 - A parcel whose service or time can't be read goes to hand sorting, with a message, and the rest are
@@ -63,7 +60,9 @@
 - Each flight has a name and a chute of its own, and is declared above the routes that name it.
 - A flight that closes at 12:00 is closed all night, which is how to cancel one.
 - A cutoff's time is read within the night, so 12:00 keeps its services off the flight all night.
-- A cutoff that no route makes use of is allowed.
+- A cutoff that no route makes use of is allowed. It still gets its message if it's too late.
+- Those messages come in the order of the lines, and the `--from` table's come last, even if it's the
+  same file. A table that's refused gets none.
 - A table is refused, by the line's number, if a cutoff names no flight above it, has a wrong service
   or time, or has too few or too many words. So is a second line for the same flight and service, even
   with the same time. One line may name a service twice, as a route may.

@@ -114,7 +114,10 @@ one at 01:29. A cutoff of 12:00 keeps its services off the flight all night. The
 below its flight's, and a table is refused if two lines give a flight a cutoff for the same service.
 
 A cutoff never keeps a flight open past the time on the flight's own line, so put the latest service's
-time there. A flight that's canceled with 12:00 takes no parcels, whatever cutoffs it has.
+time there. Each cutoff line that's later in the night than that gets a message on standard error,
+before any parcel is read, from `sort` and from `compare`, and for the `--from` table too. The table is
+still used, and the exit code doesn't change. A flight that's canceled with 12:00 takes no parcels,
+whatever cutoffs it has, and they get no message.
 
 ## What's proved
 These rules hold for every table and parcel. They're about the answers that the program works out.

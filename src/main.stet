@@ -33,9 +33,13 @@ Parcels is cli.Cli { file as "PARCELS" }
 Comparison is cli.Cli { from as "--from OLD", parcels as "--parcels FILE" }
 
 fn read_plan(file: cli.File) -> Plan {
-  table_file.parse(io.read_text(file.path())) catch table_file.Invalid(e) {
+  table = table_file.parse(io.read_text(file.path())) catch table_file.Invalid(e) {
     fail table_file.Invalid { message: "{file}: {e.message}" }
   }
+
+  for cutoff in table.late_cutoffs { Log.line("chutes: {file}: {cutoff.message()}") }
+
+  table.plan
 }
 
 // Printing doesn't report output that's lost, so this checks before it waits for more input.

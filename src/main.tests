@@ -389,12 +389,12 @@ const no_cutoffs = """
 
 const bagged = no_cutoffs + "cutoff WEST standard,economy 00:15  # bagged\n"
 
-// Checks that a table sends each parcel to the chute beside it.
-fn check_sorted(table: Str, sorted: [(Str, Str)]) {
+// Checks that a table sends each parcel to the chute beside it, with just these messages.
+fn check_sorted(table: Str, sorted: [(Str, Str)], stderr: Str = "") {
   with_tool(() => {
     write_file("t.table", table)
     expect run_command("sort t.table", input: sorted.map(row => "{row.0}\n").join(""))
-      == CommandResult { stdout: sorted.map(row => "{row.0} -> {row.1}\n").join("") }
+      == CommandResult { stdout: sorted.map(row => "{row.0} -> {row.1}\n").join(""), stderr }
   })
 }
 
@@ -439,11 +439,13 @@ test "cutoffs are read within the night, above or below the routes, and apply to
 }
 
 test "a flight that's brought forward or canceled isn't kept open by its cutoffs" with scenarios {
-  closes = each("23:50", "12:00")
-  check_sorted(bagged.replace("00:45", closes), [
-    ("71230,economy,{closes}", "hold"),
-    ("71230,standard,00:14", "chute 6"),
-  ])
+  (closes, stderr): (Str, Text) =
+    each(("23:50", closes_first("t.table", 7, "23:50")), ("12:00", ""))
+  check_sorted(
+    bagged.replace("00:45", closes),
+    [("71230,economy,{closes}", "hold"), ("71230,standard,00:14", "chute 6")],
+    stderr,
+  )
 }
 
 fn closes_first(table: Str, line: Int, closes: Str) -> Text {

@@ -29,8 +29,8 @@ test "a malformed code only counts as changed if it didn't go to hand sorting be
 
 test "a parcel is counted in a period at both of its ends, and not just outside them" {
   base = "flight A 1 23:00\nflight B 2 01:00\nroute * all A\n"
-  tonight = table_file.parse(base + "route 4* express A B")
-  found = changes.compare(table_file.parse(base).routing(), tonight.routing(), Set())
+  tonight = table_file.parse(base + "route 4* express A B").plan
+  found = changes.compare(table_file.parse(base).plan.routing(), tonight.routing(), Set())
   inside = ["40000,express,23:00", "4Z999,express,00:59"]
   outside = [
     "3Z999,express,23:00", "50000,express,23:00", "40000,express,22:59", "40000,express,01:00",

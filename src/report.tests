@@ -3,8 +3,8 @@ import ./table_file
 const base = "flight A 1 23:00\nflight B 2 01:00\nflight C 3 02:00\nroute * all A B\n"
 
 fn report_on(more_routes: Str) -> Text {
-  tonight = table_file.parse(base + more_routes)
-  found = changes.compare(table_file.parse(base).routing(), tonight.routing(), Set())
+  tonight = table_file.parse(base + more_routes).plan
+  found = changes.compare(table_file.parse(base).plan.routing(), tonight.routing(), Set())
   text(found, :old_routine, tonight, none)
 }
 

@@ -12,11 +12,23 @@ import ./routes { Route }
 // What's wrong with a table, in words for the person who edits it.
 pub data Invalid { message: LogLine }
 
+// A cutoff that can have no effect, since its flight `closes` first.
+pub data LateCutoff { line: Int, closes: Minute }
+
+pub fn LateCutoff.message(self) -> LogLine {
+  closes = night.text(@closes)
+  "line {@line}: the cutoff has no effect, since the flight closes first, at {closes}"
+}
+
+// A table that's accepted, with the lines that its editor should still hear about.
+pub data Table { plan: Plan, late_cutoffs: List<LateCutoff> }
+
 // The lines that have been read so far.
 type Draft {
   flights: Map<ChuteNumber, Flight> = Map(),
   chutes_by_name: Map<Text, ChuteNumber> = Map(),
   routes: List<Route> = [],
+  late_cutoffs: List<LateCutoff> = [],
 }
   claim every name, number in @chutes_by_name {
     @flights.get(number) is some(flight) and flight.name == name
@@ -208,7 +220,7 @@ fn Draft.add_route(edit self, words: [Str], line: Int) {
   @routes.push(Route { codes: range, services: parse_services(services), chutes, line })
 }
 
-fn Draft.add_cutoff(edit self, words: [Str]) {
+fn Draft.add_cutoff(edit self, words: [Str], line: Int) {
   proved require words.size > 0 and words[0] == "cutoff"
   claim @routes == old @routes
   claim keeps_flights(@flights, old @flights)
@@ -228,6 +240,10 @@ fn Draft.add_cutoff(edit self, words: [Str]) {
 
   @flights[number].cutoffs =
     by_service(service => if services.has(service) { cutoff } else { earlier.of(service) })
+
+  // A flight that closes at 12:00 is canceled, and may keep its cutoffs for another night.
+  closes = @flights[number].closes
+  if 0 < closes < cutoff { @late_cutoffs.push(LateCutoff { line, closes }) }
 }
 
 fn Draft.add_line(edit self, text: Str, line: Int) {
@@ -267,7 +283,7 @@ fn Draft.add_line(edit self, text: Str, line: Int) {
     [] => {}
     ["flight", ..] => @add_flight(words)
     ["route", ..] => @add_route(words, line)
-    ["cutoff", ..] => @add_cutoff(words)
+    ["cutoff", ..] => @add_cutoff(words, line)
     else => fail invalid("expected a line that starts with flight, route or cutoff")
   }
 }
@@ -284,9 +300,12 @@ fn explain(flawed: Flawed) -> LogLine {
   }
 }
 
-pub fn parse(text: Str) -> Plan {
-  claim if succeeds { spells(text.lines(), result.flights, result.routes) }
-  claim if succeeds { has_one_line_per_cutoff(text.lines(), result.flights) }
+pub fn parse(text: Str) -> Table {
+  claim if succeeds {
+    spells(text.lines(), result.plan.flights, result.plan.routes)
+  }
+
+  claim if succeeds { has_one_line_per_cutoff(text.lines(), result.plan.flights) }
 
   var draft = Draft {}
   lines = text.lines()
@@ -313,5 +332,9 @@ pub fn parse(text: Str) -> Plan {
     }
   }
 
-  Plan(take draft.flights, take draft.routes) catch flawed { fail invalid(explain(flawed)) }
+  tonight = Plan(take draft.flights, take draft.routes) catch flawed {
+    fail invalid(explain(flawed))
+  }
+
+  Table { plan: tonight, late_cutoffs: take draft.late_cutoffs }
 }

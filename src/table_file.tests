@@ -2,7 +2,7 @@ test "a table's flights and routes are read, past comments and blank lines" {
   read = parse(
     "\u{feff}# Tonight\r\nflight A 7 12:30\r\n\r\nflight\tB 2 00:00 # late\n"
       + "route * all A\n  route 4A* economy,express B A#fallback"
-  )
+  ).plan
   expect read.flights
     == Map.of_pairs([(7, Flight { name: "A", closes: 30 }), (2, Flight { name: "B", closes: 720 })])
   expect read.routes.map(route => "{route.line} {route.codes} {route.services} {route.chutes}")
@@ -36,7 +36,7 @@ test "a cutoff is read wherever it stands below its flight, even if no route use
   read = parse(
     "flight A 1 23:00\ncutoff A economy,economy 12:30 # twice\nflight B 2 01:00\nflight C 3 02:00\n"
       + "route * all A\n\tcutoff B all 00:00#unused\r\ncutoff A express 11:59"
-  )
+  ).plan
   expect read.flights.values().map(flight => flight.cutoffs) == [
     parcels.ByService { express: 1439, standard: none, economy: 30 },
     by_service(_ => 720),
@@ -95,7 +95,7 @@ test "however its lines end, a table is either refused or read in full" (ends: L
   var text = "flight A 1 23:00\nroute * all A\n"
   for at, (comment, ending) in ends { text.add("route {at}* all A{comment.text}{ending.text}") }
 
-  tonight = parse(text) catch _ {
+  tonight = parse(text).plan catch _ {
     expect ends.any(((_, ending)) => ending is not :lf | :cr_lf)
     return
   }
@@ -187,7 +187,7 @@ test "a table is refused or sorts parcels just as a plain model says" (rules: Ru
     return
   }
 
-  tonight = parse(text)
+  tonight = parse(text).plan
   for code in sample_codes {
     for service in Service.all {
       for clock in sample_times {

@@ -87,7 +87,10 @@ def check_replay(before, table, report, count):
     Path("night.csv").write_text("\n".join(lines))
     command = [os.environ["PROGRAM"], "compare", table.path, *before.options, "--parcels", "night.csv"]
     outcome = subprocess.run(command, capture_output=True, text=True)
-    assert outcome.returncode == 1 and outcome.stderr.count("\n") == len(UNREADABLE), outcome.stderr
+    assert outcome.returncode == 1, outcome.stderr
+    warnings, messages = table.warnings + before.warnings, outcome.stderr.splitlines()
+    assert messages[:len(warnings)] == warnings, outcome.stderr
+    assert len(messages) == len(warnings) + len(UNREADABLE), outcome.stderr
 
     *listed, totals, loads = outcome.stdout.split("\n\n")
     summary, *plain = filter(None, report.splitlines())

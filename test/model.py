@@ -49,7 +49,7 @@ def old_chutes(service, minute):
 
 class Routine:
     """The old side of a comparison, which names no flights."""
-    options, effect = [], "go down a different chute"
+    options, warnings, effect = [], [], "go down a different chute"
     cutoffs = {NIGHT.index(cutoff) for cutoff in OLD_CUTOFFS}
     labels = CHUTE_NAMES
     chutes = staticmethod(old_chutes)
@@ -79,7 +79,8 @@ def either_side(edges, count):
 class Table:
     def __init__(self, path):
         self.path, self.flights, self.routes, self.service_cutoffs = path, {}, [], {}
-        for line in path.read_text().splitlines():
+        self.warnings = []
+        for number, line in enumerate(path.read_text().splitlines(), 1):
             kind, *words = line.split("#")[0].split() or [""]
             if kind == "flight":
                 self.flights[words[0]] = (int(words[1]), NIGHT.index(words[2]))
@@ -88,6 +89,10 @@ class Table:
             elif kind == "cutoff":
                 for service in service_list(words[1]):
                     self.service_cutoffs[words[0], service] = NIGHT.index(words[2])
+                closes = NIGHT[self.flights[words[0]][1]]
+                if closes != "12:00" and words[2] in NIGHT[NIGHT.index(closes) + 1:]:
+                    reason = f"the cutoff has no effect, since the flight closes first, at {closes}"
+                    self.warnings.append(f"chutes: {path}: line {number}: {reason}")
 
         self.cutoffs = {closes for _, closes in self.flights.values()}
         self.cutoffs |= set(self.service_cutoffs.values())
@@ -116,7 +121,7 @@ class OldTable:
 
     def __init__(self, old, new):
         self.table, self.options, self.cutoffs = old, ["--from", old.path], old.cutoffs
-        self.numbers, self.labels = bytearray(256), {}
+        self.numbers, self.labels, self.warnings = bytearray(256), {}, old.warnings
         for chute, label in old.labels.items():
             self.numbers[chute] = chute if new.labels.get(chute) == label else chute + 100
             self.labels[self.numbers[chute]] = label

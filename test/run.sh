@@ -16,3 +16,14 @@ read -r answer <&4
 exec 3>&-
 wait $!
 test "$answer" = 'QA123,economy,01:59 -> chute 3'
+
+# A cutoff that can have no effect is reported before the first parcel arrives.
+{ cat "$table"; echo 'cutoff WEST economy 11:50'; } > slip.table
+mkfifo messages
+timeout 60 "$PROGRAM" sort slip.table < belt 2> messages &
+exec 3> belt 4< messages
+read -r message <&4
+exec 3>&-
+wait $!
+test "$message" = \
+  'chutes: slip.table: line 28: the cutoff has no effect, since the flight closes first, at 00:45'

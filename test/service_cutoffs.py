@@ -30,6 +30,7 @@ for seed, plain in enumerate([hub, ranges, prefixes]):
     tonight = with_cutoffs(plain, seed)
     sides = {(minute > tonight.flights[name][1]) for (name, _), minute in tonight.service_cutoffs.items()}
     assert sides == {False, True}, "the table needs both earlier and later cutoffs"
+    assert tonight.warnings, "the table needs a cutoff that gets a message"
 
     check_sort(tonight)
     for before in [Routine, OldTable(plain, tonight), OldTable(with_cutoffs(plain, seed + 10), tonight)]:
