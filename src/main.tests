@@ -85,6 +85,15 @@ test "no parcel is sorted by a table with a flaw" with scenarios {
   })
 }
 
+test "a table that isn't UTF-8 is refused by its name and its line" with scenarios {
+  with_tool(() => {
+    write_file("t.table", concat([hub_table, "# Z", [0xfc], "rich\r\n"]))  // Windows-1252
+    expect run_command(
+      each("sort t.table parcels", "compare t.table", "compare hub.table --from t.table")
+    ) == CommandResult { exit_code: 2, stderr: "chutes: t.table: line 28: it isn't UTF-8 text\n" }
+  })
+}
+
 test "compare finds the codes with a leading zero or a letter that the routine misreads"
     with scenarios {
   set_time_limit(120s)
