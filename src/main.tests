@@ -94,6 +94,44 @@ test "a table that isn't UTF-8 is refused by its name and its line" with scenari
   })
 }
 
+type Spelling = ascii | utf8 | windows_1252 | cut_off | surrogate
+
+table Spelling.bytes(self) -> List<u8> {
+  :ascii        => concat(["# Zurich"])
+  :utf8         => concat(["# Zürich \u{fffd}"])
+  :windows_1252 => concat(["# Z", [0xfc], "rich"])
+  :cut_off      => concat(["# Z", [0xc3]])
+  :surrogate    => concat([[0xed, 0xa0, 0x80], "# Zurich"])
+}
+
+data CommentLine { spelling: Spelling, has_cr: Bool, has_gap: Bool }
+type CommentLines = List<CommentLine> where it.size <= 5
+
+test "a table is used if it's all UTF-8, and else refused by the first line that isn't" (
+  has_mark: Bool,
+  comments: CommentLines,
+) with scenarios {
+  var lines = List<List<u8>>()
+  for comment in comments {
+    if comment.has_gap { lines.push([]) }
+    lines.push(concat([comment.spelling.bytes(), if comment.has_cr { "\r" } else { "" }]))
+  }
+
+  expected = match lines.find_where(line => line.utf8() is none) {
+    some(at) => CommandResult {
+      exit_code: 2,
+      stderr: "chutes: t.table: line {at + 1}: it isn't UTF-8 text\n",
+    }
+    none => CommandResult { stdout: "04123,express,23:10 -> chute 1\n" }
+  }
+
+  start = if has_mark { mark } else { "" }
+  with_tool(() => {
+    write_file("t.table", concat([start, lines.join("\n"), "\n", no_cutoffs]))
+    expect run_command("sort t.table parcels") == expected
+  })
+}
+
 test "compare finds the codes with a leading zero or a letter that the routine misreads"
     with scenarios {
   set_time_limit(120s)
