@@ -92,7 +92,8 @@ A line that can't be read gets a message and counts as hand on both sides. The r
 whole, and the exit code is 1.
 
 ## The table
-hub.table is a whole one.
+A table is UTF-8 text. One that isn't, even in a comment, is refused by its first such line. hub.table
+is a whole one.
 
     flight EAST 1 01:30                   # name, chute, and the first minute at which it's closed
     flight LATE 6 03:30

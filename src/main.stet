@@ -33,7 +33,8 @@ Parcels is cli.Cli { file as "PARCELS" }
 Comparison is cli.Cli { from as "--from OLD", parcels as "--parcels FILE" }
 
 fn read_plan(file: cli.File) -> Plan {
-  table = table_file.parse(io.read_text(file.path())) catch table_file.Invalid(e) {
+  contents = io.read(file.path())
+  table = table_file.parse(table_file.decode(contents)) catch table_file.Invalid(e) {
     fail table_file.Invalid { message: "{file}: {e.message}" }
   }
 

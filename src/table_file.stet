@@ -300,6 +300,16 @@ fn explain(flawed: Flawed) -> LogLine {
   }
 }
 
+// Returns a table's text, or names its first line that isn't UTF-8.
+pub fn decode(contents: [u8]) -> Str {
+  claim if contents.utf8() is some(text) { succeeds and result == text } else { fails }
+
+  if contents.utf8() is some(text) { return text }
+  at = contents.find_invalid_utf8() else panic("what isn't UTF-8 has an invalid byte")
+  line = contents[..at].count(byte => byte == '\n') + 1
+  fail invalid("line {line}: it isn't UTF-8 text")
+}
+
 pub fn parse(text: Str) -> Table {
   claim if succeeds {
     spells(text.lines(), result.plan.flights, result.plan.routes)
