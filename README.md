@@ -41,6 +41,8 @@ the next. It goes to hand sorting as a whole, with a message. But a line that's 
 comma, as in `04171230,express,23:10`, passes for one parcel with a malformed code, and gets no message.
 
 `sort` reads the table once, when it starts. Restart it to take up an edit, such as a canceled flight.
+Lines that are added to a parcels file after it's opened aren't read, so a growing log has to come
+through a pipe.
 
 In the report, each changed code is in one range, and the range's rows give every service and
 arrival time at which its answer differs. Ranges of codes and of times include both ends.
@@ -119,6 +121,9 @@ time there. Each cutoff line that's later in the night than that gets a message 
 before any parcel is read, from `sort` and from `compare`, and for the `--from` table too. The table is
 still used, and the exit code doesn't change. A flight that's canceled with 12:00 takes no parcels,
 whatever cutoffs it has, and they get no message.
+
+A table needs no closing line, so one that's cut short may be accepted, without its last exceptions,
+fallbacks or cutoffs. Check it against the table before it, with `compare --from`.
 
 ## What's proved
 These rules hold for every table and parcel. They're about the answers that the program works out.
