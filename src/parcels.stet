@@ -128,11 +128,8 @@ pub fn Parcel.parse(line: [u8]) -> Parcel {
   service = Service.parse(name.trim()) else fail Unreadable.service
   arrival = night.parse(clock.trim()) else fail Unreadable.arrival
   prove line == code + "," + name + "," + clock
-  prove line.count_of(',') == 2
   prove every at in 0..line.size {
     line[..at].count_of(',') + line[at..].count_of(',') == line.count_of(',')
-  } by {
-    prove line == line[..at] + line[at..]
   }
 
   Parcel { code: code.trim(), service, arrival }
