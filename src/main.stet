@@ -32,6 +32,7 @@ Command is cli.Cli
 Parcels is cli.Cli { file as "PARCELS" }
 Comparison is cli.Cli { from as "--from OLD", parcels as "--parcels FILE" }
 
+// Reads a table, and reports its cutoffs that can have no effect.
 fn read_plan(file: cli.File) -> Plan {
   contents = io.read(file.path())
   table = table_file.parse(table_file.decode(contents)) catch table_file.Invalid(e) {
@@ -57,9 +58,9 @@ fn next_line(edit input: io.Reader) -> List<u8>? {
 fn read_parcels(file: cli.File?, handle: fn([u8], Parcel?)) -> u8 {
   var input = io.reader_or_stdin(file?.path())
   var line_number = 0, exit_code: u8 = 0
-  while next_line(edit input) is some(scanned) {
+  while next_line(edit input) is some(raw_line) {
     line_number += 1
-    line = parcels.without_marks(scanned)
+    line = parcels.without_marks(raw_line)
     if line.trim().is_empty() { continue }
 
     parcel: Parcel? = Parcel.parse(line) catch problem {
