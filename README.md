@@ -140,9 +140,12 @@ includes the report's rows, its flights' names and its counts of codes.
   route covers the overlap. The fault that's found is real.
 - Three things about tables are only tested: that every well-written line is accepted, that a cutoff
   above its flight's line is refused, and that no comment hides the next line.
+- A table is refused for its encoding exactly when it isn't UTF-8. Which line is named is only tested.
 - A line with more than two commas is never taken for a parcel. So one that's whole, or cut short
-  after its first comma, never swallows the next. Any other line is read exactly when it has a code
-  field, a service and an HH:MM time, and no field is altered beyond trimming its spaces.
+  after its first comma, never swallows a whole parcel. Any other line is read exactly when it has a
+  code field, a service and an HH:MM time, and no field is altered beyond trimming its spaces.
+- Dropping a line's byte-order marks drops all those at its very start, and nothing else. That each
+  command does so, and then answers as it would without them, is only tested.
 
 **Sorting by a table** (`legacy` makes none of these promises)
 - Every valid code gets exactly one chute, for each service and at every minute. That's the first open
@@ -190,6 +193,8 @@ includes the report's rows, its flights' names and its counts of codes.
   tables, and checks `--from` in the same way, and `--parcels` on up to a million parcels.
   test/service_cutoffs.py adds cutoff lines to three of them, and checks `sort` and each form of
   `compare`.
+- Which cutoffs get a message, and that it comes before any parcel is read. The tests draw flights and
+  cutoffs around noon and midnight, and test/service_cutoffs.py checks the messages against the model.
 - The order of the loads, and that none has two zeros.
 - Size. Comparing hub.table takes under half a second. A table with a route for each of the 1,296,000
   codes (test/largest.sh) takes about 6 seconds and 2 GB, and so does comparing two of them. A million

@@ -1,5 +1,7 @@
 # Reviews
 
+The owner has decided questions 1 to 7 below. README.md and NOTES.md say what holds now.
+
 ## 2027-01-09, at f6e982e: no bug found
 
 ### For the owner to decide
