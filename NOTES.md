@@ -14,7 +14,8 @@ None.
 6. What the report says about a range is true of every code in it, at every minute that it names.
 7. A prefix covers exactly the codes that start with it, and a range exactly those between its ends.
 8. A table with a gap or a clash is refused, even if a narrower route covers all of the overlap.
-9. No whole parcel, and no answer, is lost without a message, within the limits that README.md gives.
+9. No whole parcel, and no answer, is lost without a message. The owner allows two exceptions: a parcel
+   that follows a line cut before its first comma, and lines added to a file after it's opened.
 10. A replay counts each parcel once on each side, just where `sort` or `legacy` would send it. So
     Before and After each add up to the parcels read, and the Parcels column adds up to those changed
     in the ranges.
@@ -61,7 +62,7 @@ None.
 - A flight that closes at 12:00 is closed all night, which is how to cancel one.
 - A cutoff's time is read within the night, so 12:00 keeps its services off the flight all night.
 - A cutoff that no route makes use of is allowed. It still gets its message if it's too late.
-- Those messages come in the order of the lines, and the `--from` table's come last, even if it's the
+- Messages about cutoffs come in the order of the lines. The `--from` table's follow, even if it's the
   same file. A table that's refused gets none.
 - A table is refused, by the line's number, if a cutoff names no flight above it, has a wrong service
   or time, or has too few or too many words. So is a second line for the same flight and service, even
