@@ -2,7 +2,32 @@
 import system { FakeStdin, FakeStdout }
 import server/scenarios { CommandResult, run_command, write_file }
 
-const hub_table: Str = embed "../hub.table"
+pub const hub_table: Str = embed "../hub.table"
+
+pub const small_table = """
+  flight EAST 1 01:30
+  flight WEST 4 00:45
+  flight LATE 6 03:30
+  route * all EAST
+  route 7* express,standard WEST LATE
+  route 7* economy WEST
+
+  """
+
+pub const mark = "\u{feff}"  // a byte-order mark
+
+// Each file's name, and its text or bytes.
+pub type Files = List<(Str, [u8])>
+
+// Runs the real main on a simulated machine that has these files.
+pub fn run_chutes(command: Str, files: [(Str, [u8])] = [], input: [u8] = []) -> CommandResult {
+  var outcome = CommandResult {}
+  scenarios.run(main, autostart: false, files: files, () => {
+    outcome = run_command(command, input)
+  })
+
+  outcome
+}
 
 // Runs a test's commands on a machine that starts with these files.
 fn with_tool(scene: fn()) {
@@ -74,61 +99,6 @@ test "parcels that run together on one line are reported" with scenarios {
     expect outcome.stdout.ends_with("71230,economy,23:10 -> hand\n")
     expect outcome.stderr == "chutes: line 1: the line has the fields of more than one parcel\n"
     expect outcome.exit_code == 1
-  })
-}
-
-test "no parcel is sorted by a table with a flaw" with scenarios {
-  with_tool(() => {
-    write_file("gap", "flight A 1 23:00\nroute 00001-ZZ999 all A\n")
-    expect run_command("sort gap parcels")
-      == CommandResult { exit_code: 2, stderr: "chutes: gap: no route covers 00000 for express\n" }
-  })
-}
-
-test "a table that isn't UTF-8 is refused by its name and its line" with scenarios {
-  with_tool(() => {
-    write_file("t.table", concat([hub_table, "# Z", [0xfc], "rich\r\n"]))  // Windows-1252
-    expect run_command(
-      each("sort t.table parcels", "compare t.table", "compare hub.table --from t.table")
-    ) == CommandResult { exit_code: 2, stderr: "chutes: t.table: line 28: it isn't UTF-8 text\n" }
-  })
-}
-
-type Spelling = ascii | utf8 | windows_1252 | cut_off | surrogate
-
-table Spelling.bytes(self) -> List<u8> {
-  :ascii        => concat(["# Zurich"])
-  :utf8         => concat(["# Zürich \u{fffd}"])
-  :windows_1252 => concat(["# Z", [0xfc], "rich"])
-  :cut_off      => concat(["# Z", [0xc3]])
-  :surrogate    => concat([[0xed, 0xa0, 0x80], "# Zurich"])
-}
-
-data CommentLine { spelling: Spelling, has_cr: Bool, has_gap: Bool }
-type CommentLines = List<CommentLine> where it.size <= 5
-
-test "a table is used if it's all UTF-8, and else refused by the first line that isn't" (
-  has_mark: Bool,
-  comments: CommentLines,
-) with scenarios {
-  var lines = List<List<u8>>()
-  for comment in comments {
-    if comment.has_gap { lines.push([]) }
-    lines.push(concat([comment.spelling.bytes(), if comment.has_cr { "\r" } else { "" }]))
-  }
-
-  expected = match lines.find_where(line => line.utf8() is none) {
-    some(at) => CommandResult {
-      exit_code: 2,
-      stderr: "chutes: t.table: line {at + 1}: it isn't UTF-8 text\n",
-    }
-    none => CommandResult { stdout: "04123,express,23:10 -> chute 1\n" }
-  }
-
-  start = if has_mark { mark } else { "" }
-  with_tool(() => {
-    write_file("t.table", concat([start, lines.join("\n"), "\n", no_cutoffs]))
-    expect run_command("sort t.table parcels") == expected
   })
 }
 
@@ -261,20 +231,6 @@ test "an edit that alters no answer is no change, even if it renames a flight th
   expected = "0 of 1,296,000 codes would get a different chute or flight, in 0 ranges.\n"
   compare_with("--from old.table", files, outcome => {
     expect outcome == CommandResult { stdout: expected }
-  })
-}
-
-test "an old table that's flawed or missing is refused by name" with scenarios {
-  files: List<(Str, Text)> = [
-    ("old.table", "flight EAST 1 01:30\nroute 00001-ZZ999 all EAST\n"),
-    ("new.table", last_night),
-  ]
-  (name, stderr) = each(
-    ("old.table", "chutes: old.table: no route covers 00000 for express\n"),
-    ("x", "chutes: \"x\": no such file or folder\n"),
-  )
-  compare_with("--from {name}", files, outcome => {
-    expect outcome == CommandResult { exit_code: 2, stderr }
   })
 }
 
@@ -424,17 +380,7 @@ test "a table's chute 99 isn't the old routine's hold" with scenarios {
   compare_with("--parcels night.csv", files, outcome => { expect outcome.stdout.ends_with(ending) })
 }
 
-const no_cutoffs = """
-  flight EAST 1 01:30
-  flight WEST 4 00:45
-  flight LATE 6 03:30
-  route * all EAST
-  route 7* express,standard WEST LATE
-  route 7* economy WEST
-
-  """
-
-const bagged = no_cutoffs + "cutoff WEST standard,economy 00:15  # bagged\n"
+const bagged = small_table + "cutoff WEST standard,economy 00:15  # bagged\n"
 
 // Checks that a table sends each parcel to the chute beside it, with just these messages.
 fn check_sorted(table: Str, sorted: [(Str, Str)], stderr: Str = "") {
@@ -502,7 +448,7 @@ fn closes_first(table: Str, line: Int, closes: Str) -> Text {
 
 test "sort reports a cutoff that's later than its flight's time, and goes by the earlier"
     with scenarios {
-  table = no_cutoffs + "cutoff WEST standard 23:50\ncutoff WEST express,economy 11:50\n"
+  table = small_table + "cutoff WEST standard 23:50\ncutoff WEST express,economy 11:50\n"
   input = "71230,economy,00:30\n71230,economy,00:45\n71230,express,00:50\n71230,standard,23:50\n"
   stdout = """
     71230,economy,00:30 -> chute 4
@@ -521,8 +467,8 @@ test "sort reports a cutoff that's later than its flight's time, and goes by the
 test "compare reports a later cutoff in the old table, and not one at its flight's own time"
     with scenarios {
   files: List<(Str, Text)> = [
-    ("old.table", no_cutoffs + "cutoff WEST express 01:00\n"),
-    ("new.table", no_cutoffs + "cutoff WEST express 00:45\n"),
+    ("old.table", small_table + "cutoff WEST express 01:00\n"),
+    ("new.table", small_table + "cutoff WEST express 00:45\n"),
   ]
   stdout = "0 of 1,296,000 codes would get a different chute or flight, in 0 ranges.\n"
   stderr = closes_first("old.table", 7, "00:45")
@@ -579,25 +525,6 @@ test "just the cutoffs that are too late get a message, one each, ahead of the p
   })
 }
 
-test "no parcel is sorted by a table with a wrong cutoff" with scenarios {
-  (table, reason): (Text, Str) = each(
-    (
-      no_cutoffs + "cutoff WEST standard,economy 00:15\ncutoff WEST economy 00:15\n",
-      "line 8: there's already a cutoff for economy on WEST",
-    ),
-    (
-      "flight EAST 1 01:30\ncutoff WEST economy 00:15\nflight WEST 4 00:45\nroute * all EAST WEST\n",
-      "line 2: no flight above this line is named WEST",
-    ),
-    (no_cutoffs + "cutoff WEST economy 0015\n", "line 7: \"0015\" isn't a time, as HH:MM"),
-  )
-  with_tool(() => {
-    write_file("t.table", table)
-    expect run_command("sort t.table", input: "71230,express,23:10\n")
-      == CommandResult { exit_code: 2, stderr: "chutes: t.table: {reason}\n" }
-  })
-}
-
 test "compare shows what a cutoff does, in codes and in parcels" with scenarios {
   night = """
     70000,standard,00:14
@@ -609,7 +536,7 @@ test "compare shows what a cutoff does, in codes and in parcels" with scenarios 
 
     """
   files: List<(Str, Text)> = [
-    ("old.table", no_cutoffs),
+    ("old.table", small_table),
     ("new.table", bagged),
     ("night.csv", night),
   ]
@@ -638,8 +565,8 @@ test "compare shows what a cutoff does, in codes and in parcels" with scenarios 
 
 test "cutoffs that alter no answer are no change" with scenarios {
   files: List<(Str, Text)> = [
-    ("old.table", no_cutoffs.replace("01:30", "01:00")),
-    ("new.table", no_cutoffs + "cutoff EAST all 01:00\ncutoff LATE economy 02:00\n"),
+    ("old.table", small_table.replace("01:30", "01:00")),
+    ("new.table", small_table + "cutoff EAST all 01:00\ncutoff LATE economy 02:00\n"),
   ]
   expected = "0 of 1,296,000 codes would get a different chute or flight, in 0 ranges.\n"
   compare_with("--from old.table", files, outcome => {
@@ -647,11 +574,11 @@ test "cutoffs that alter no answer are no change" with scenarios {
   })
 }
 
-const later_west = no_cutoffs.replace("00:45", "01:15")
+const later_west = small_table.replace("00:45", "01:15")
 
 test "an option that's given twice is refused, even with the same file" with scenarios {
   files: List<(Str, Text)> = [
-    ("old.table", no_cutoffs),
+    ("old.table", small_table),
     ("new.table", later_west),
     ("a.csv", "71230,express,00:50\n"),
     ("b.csv", "04123,express,23:10\n"),
@@ -668,8 +595,6 @@ test "an option that's given twice is refused, even with the same file" with sce
   })
 }
 
-const mark = "\u{feff}"
-
 test "byte-order marks at the start of a line are no part of its parcel" with scenarios {
   input = "{mark}{mark}71230,express,23:10\r\n{mark}71230,express,23:10\r\n{mark}\r\n"
     + "{mark}{mark}{mark}04123,economy,01:29\n712{mark}30,express,23:10\n {mark}71230,express,23:10"
@@ -682,7 +607,7 @@ test "byte-order marks at the start of a line are no part of its parcel" with sc
 
     """
   with_tool(() => {
-    write_file("t.table", no_cutoffs)
+    write_file("t.table", small_table)
     expect run_command("sort t.table", input) == CommandResult { stdout: expected }
   })
 }
@@ -698,7 +623,7 @@ test "a line that's cut short and runs into the next is reported, unless it's cu
     """
   stderr = "chutes: line 3: the line has the fields of more than one parcel\n"
   with_tool(() => {
-    write_file("t.table", no_cutoffs)
+    write_file("t.table", small_table)
     expect run_command("sort t.table", input) == CommandResult { exit_code: 1, stdout, stderr }
   })
 }
@@ -727,7 +652,7 @@ test "a replay counts a line with three commas once, as hand on both sides" with
 
     """
   files: List<(Str, Text)> = [
-    ("old.table", no_cutoffs),
+    ("old.table", small_table),
     ("new.table", later_west),
     ("night.csv", night),
   ]
@@ -778,7 +703,7 @@ test "every command answers alike with or without marks at the starts of lines" 
   plain = lines.map(((_, line)) => line.text).join("\n")
   marked = lines.map(((count, line)) => mark.repeat(count) + line.text).join("\n")
   with_tool(() => {
-    write_file("old.table", no_cutoffs)
+    write_file("old.table", small_table)
     write_file("new.table", later_west)
     for command in ["sort new.table", "legacy", "compare new.table --from old.table --parcels"] {
       write_file("night.csv", plain)
