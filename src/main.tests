@@ -14,6 +14,10 @@ pub const small_table = """
 
   """
 
+pub const bagged = small_table + "cutoff WEST standard,economy 00:15  # bagged\n"
+
+pub const later_west = small_table.replace("00:45", "01:15")
+
 pub const mark = "\u{feff}"  // a byte-order mark
 
 // Each file's name, and its text or bytes.
@@ -29,6 +33,13 @@ pub fn run_chutes(command: Str, files: [(Str, [u8])] = [], input: [u8] = []) -> 
   outcome
 }
 
+// Checks that a table sends each parcel to the chute beside it, with just these messages.
+pub fn check_sorted(table: Str, sorted: [(Str, Str)], stderr: Str = "") {
+  input = sorted.map(row => "{row.0}\n").join("")
+  stdout = sorted.map(row => "{row.0} -> {row.1}\n").join("")
+  expect run_chutes("sort t.table", [("t.table", table)], input) == CommandResult { stdout, stderr }
+}
+
 // Runs a test's commands on a machine that starts with these files.
 fn with_tool(scene: fn()) {
   scenarios.run(
@@ -39,66 +50,11 @@ fn with_tool(scene: fn()) {
   )
 }
 
-test "legacy sorts a file of parcels by the C routine" with scenarios {
-  with_tool(() => {
-    expect run_command("legacy parcels")
-      == CommandResult { stdout: "04123,express,23:10 -> chute 2\n" }
-  })
-}
-
-test "an unreadable line goes to hand sorting, and the rest are still sorted" with scenarios {
-  with_tool(() => {
-    expect run_command("legacy", input: "12345,air\x1b,23:10\r\n\n12345,economy,23:10")
-      == CommandResult {
-        exit_code: 1,
-        stdout: "12345,air\u{fffd},23:10 -> hand\n12345,economy,23:10 -> chute 1\n",
-        stderr: "chutes: line 1: the service isn't express, standard or economy\n",
-      }
-  })
-}
-
 test "a missing file or a wrong command exits with 2" with scenarios {
   with_tool(() => {
     expect run_command("legacy x")
       == CommandResult { exit_code: 2, stderr: "chutes: \"x\": no such file or folder\n" }
     expect run_command("launch").exit_code == 2
-  })
-}
-
-test "sort sends each parcel where the table says" with scenarios {
-  sorted = [
-    ("04123,express,23:10", "chute 1"),
-    ("7A123,economy,00:44", "chute 4"),
-    ("7A123,economy,00:45", "hold"),
-    ("QA123,standard,00:45", "chute 3"),
-    ("96700,express,23:29", "chute 5"),
-    ("96700,express,23:30", "chute 4"),
-    ("96700,express,00:45", "chute 6"),
-    ("4123,express,23:10", "hand"),
-    (",express,23:10", "hand"),
-  ]
-  with_tool(() => {
-    expect run_command("sort hub.table", input: sorted.map(row => row.0).join("\n"))
-      == CommandResult { stdout: sorted.map(row => "{row.0} -> {row.1}\n").join("") }
-  })
-}
-
-test "a code that isn't even UTF-8 goes to hand sorting" with scenarios {
-  with_tool(() => {
-    write_file("garbled", concat(["04", [0xff], "23,express,23:10\n"]))
-    expect run_command("sort hub.table garbled")
-      == CommandResult { stdout: "04\u{fffd}23,express,23:10 -> hand\n" }
-  })
-}
-
-test "parcels that run together on one line are reported" with scenarios {
-  // Many scanners end a line with CR alone, and `cat` joins files with nothing between them.
-  input = "04123,express,23:10{each("\r", "")}71230,economy,23:10\n"
-  with_tool(() => {
-    outcome = run_command(each("sort hub.table", "legacy"), input)
-    expect outcome.stdout.ends_with("71230,economy,23:10 -> hand\n")
-    expect outcome.stderr == "chutes: line 1: the line has the fields of more than one parcel\n"
-    expect outcome.exit_code == 1
   })
 }
 
@@ -380,57 +336,6 @@ test "a table's chute 99 isn't the old routine's hold" with scenarios {
   compare_with("--parcels night.csv", files, outcome => { expect outcome.stdout.ends_with(ending) })
 }
 
-const bagged = small_table + "cutoff WEST standard,economy 00:15  # bagged\n"
-
-// Checks that a table sends each parcel to the chute beside it, with just these messages.
-fn check_sorted(table: Str, sorted: [(Str, Str)], stderr: Str = "") {
-  with_tool(() => {
-    write_file("t.table", table)
-    expect run_command("sort t.table", input: sorted.map(row => "{row.0}\n").join(""))
-      == CommandResult { stdout: sorted.map(row => "{row.0} -> {row.1}\n").join(""), stderr }
-  })
-}
-
-test "from its cutoff on, a service takes the next open flight or is held" with scenarios {
-  check_sorted(bagged, [
-    ("71230,economy,00:14", "chute 4"),
-    ("71230,economy,00:15", "hold"),
-    ("71230,standard,00:14", "chute 4"),
-    ("71230,standard,00:15", "chute 6"),
-    ("71230,express,00:44", "chute 4"),
-    ("71230,express,00:45", "chute 6"),
-    ("04123,economy,01:29", "chute 1"),
-    ("7123,economy,00:14", "hand"),
-  ])
-}
-
-test "cutoffs are read within the night, above or below the routes, and apply to fallbacks"
-    with scenarios {
-  table = """
-    flight EAST 1 01:30
-    flight WEST 4 00:45
-    flight LATE 6 03:30
-    cutoff WEST economy 23:50
-    cutoff WEST standard 00:15
-    route * all EAST
-    route 7* express,standard WEST LATE
-    route 7* economy WEST
-    cutoff LATE standard 12:00
-    cutoff EAST all 01:00
-
-    """
-  check_sorted(table, [
-    ("71230,economy,23:49", "chute 4"),
-    ("71230,economy,23:50", "hold"),
-    ("71230,economy,00:10", "hold"),
-    ("71230,standard,23:50", "chute 4"),
-    ("71230,standard,00:15", "hold"),
-    ("71230,express,03:29", "chute 6"),
-    ("04123,express,00:59", "chute 1"),
-    ("04123,express,01:00", "hold"),
-  ])
-}
-
 test "a flight that's brought forward or canceled isn't kept open by its cutoffs" with scenarios {
   (closes, stderr): (Str, Text) =
     each(("23:50", closes_first("t.table", 7, "23:50")), ("12:00", ""))
@@ -574,8 +479,6 @@ test "cutoffs that alter no answer are no change" with scenarios {
   })
 }
 
-const later_west = small_table.replace("00:45", "01:15")
-
 test "an option that's given twice is refused, even with the same file" with scenarios {
   files: List<(Str, Text)> = [
     ("old.table", small_table),
@@ -592,53 +495,6 @@ test "an option that's given twice is refused, even with the same file" with sce
   compare_with(options, files, outcome => {
     expect outcome.exit_code == 2 and outcome.stdout == ""
     expect outcome.stderr.contains("{repeated} was given twice")
-  })
-}
-
-test "byte-order marks at the start of a line are no part of its parcel" with scenarios {
-  input = "{mark}{mark}71230,express,23:10\r\n{mark}71230,express,23:10\r\n{mark}\r\n"
-    + "{mark}{mark}{mark}04123,economy,01:29\n712{mark}30,express,23:10\n {mark}71230,express,23:10"
-  expected = """
-    71230,express,23:10 -> chute 4
-    71230,express,23:10 -> chute 4
-    04123,economy,01:29 -> chute 1
-    712{mark}30,express,23:10 -> hand
-     {mark}71230,express,23:10 -> hand
-
-    """
-  with_tool(() => {
-    write_file("t.table", small_table)
-    expect run_command("sort t.table", input) == CommandResult { stdout: expected }
-  })
-}
-
-test "a line that's cut short and runs into the next is reported, unless it's cut in its code"
-    with scenarios {
-  input = "04171230,express,23:10\n{mark}\n04123,exp71230,express,23:10\n71230,express,00:45\n"
-  stdout = """
-    04171230,express,23:10 -> hand
-    04123,exp71230,express,23:10 -> hand
-    71230,express,00:45 -> chute 6
-
-    """
-  stderr = "chutes: line 3: the line has the fields of more than one parcel\n"
-  with_tool(() => {
-    write_file("t.table", small_table)
-    expect run_command("sort t.table", input) == CommandResult { exit_code: 1, stdout, stderr }
-  })
-}
-
-test "legacy doesn't give the routine a line with three commas" with scenarios {
-  input = "04123,express,23:10\n04123,71230,express,23:10\n{mark}71230,express,23:10\n"
-  stdout = """
-    04123,express,23:10 -> chute 2
-    04123,71230,express,23:10 -> hand
-    71230,express,23:10 -> chute 4
-
-    """
-  stderr = "chutes: line 2: the line has the fields of more than one parcel\n"
-  with_tool(() => {
-    expect run_command("legacy", input) == CommandResult { exit_code: 1, stdout, stderr }
   })
 }
 
@@ -679,39 +535,6 @@ test "a replay counts a line with three commas once, as hand on both sides" with
   stderr = "chutes: line 4: the line has the fields of more than one parcel\n"
   compare_with("--from old.table --parcels night.csv", files, outcome => {
     expect outcome == CommandResult { exit_code: 1, stdout, stderr }
-  })
-}
-
-// Every kind of line that a file of parcels can have.
-table Line     | text: Str {
-  flown        | "04123,express,23:10"
-  moved        | "71230,economy,01:00"
-  padded       | " 71230 ,express,00:50\r"
-  malformed    | "4123,express,23:10"
-  no_code      | ",express,23:10"
-  unreadable   | "04123"
-  run_together | "04123,express,23:1071230,express,23:10"
-  empty        | ""
-  blank        | " \r"
-}
-
-type MarkCount = Int where 0 <= it <= 3
-type MarkedLines = List<(MarkCount, Line)> where it.size <= 6
-
-test "every command answers alike with or without marks at the starts of lines" (lines: MarkedLines)
-    with scenarios {
-  plain = lines.map(((_, line)) => line.text).join("\n")
-  marked = lines.map(((count, line)) => mark.repeat(count) + line.text).join("\n")
-  with_tool(() => {
-    write_file("old.table", small_table)
-    write_file("new.table", later_west)
-    for command in ["sort new.table", "legacy", "compare new.table --from old.table --parcels"] {
-      write_file("night.csv", plain)
-      expected = run_command("{command} night.csv")
-      write_file("night.csv", marked)
-      expect run_command("{command} night.csv") == expected
-      expect expected.exit_code <= 1
-    }
   })
 }
 
