@@ -63,8 +63,6 @@ pub fn compare_tables(old_table: Str, new_table: Str) -> CommandResult {
   run_chutes("compare new.table --from old.table", files)
 }
 
-// The test below is here since it calls a private function, with an output that fails.
-
 // What a scanner may have sent by the time that the belt pauses.
 table Scan   | text: Str {
   parcel     | "04123,express,23:10\n"
@@ -73,6 +71,7 @@ table Scan   | text: Str {
   unfinished | "04123,exp"
 }
 
+// This test isn't in commands/, since it calls a private function with an output that fails.
 test "a lost answer stops the sorting, without waiting for another parcel" (later: List<Scan>)
     with Stdin = FakeStdin.new([]), Stdout, Console = FakeStdout { lost: true } {
   Stdin.input = concat([Scan.parcel.text, later.map(scan => scan.text).join("")])

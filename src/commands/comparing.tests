@@ -18,6 +18,26 @@ test "compare finds the codes with a leading zero or a letter that the routine m
       + "6A000-6Z999 7A000-7Z999 8A000-8Z999 9A000-9Z999 A0000-PZ999 Q0000-QZ999 R0000-ZZ999"
 }
 
+// It copies the C routine, faults and all, but a table can't send a valid code to hand sorting.
+const like_routine: Str = embed "like_routine.table"
+
+test "a table that copies the routine differs only where the routine sorts by hand" with scenarios {
+  set_time_limit(120s)
+  stdout = """
+    962,001 of 1,296,000 codes would go down a different chute, in 3 ranges.
+
+    Codes          Count  Services  Arriving     Old routine  New table
+
+    00000              1  all       12:00-11:59  hand         hold
+
+    0A000-0Z999   26,000  all       12:00-11:59  hand         hold
+
+    A0000-ZZ999  936,000  all       12:00-11:59  hand         hold
+
+    """
+  expect run_chutes("compare t.table", [("t.table", like_routine)]) == CommandResult { stdout }
+}
+
 test "--from shows just what moving a closing time does" with scenarios {
   stdout = """
     1,008,000 of 1,296,000 codes would get a different chute or flight, in 4 ranges.

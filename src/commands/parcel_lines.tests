@@ -9,6 +9,38 @@ test "an unreadable line goes to hand sorting, and the rest are still sorted" wi
   expect run_chutes("legacy", input: input) == CommandResult { exit_code: 1, stdout, stderr }
 }
 
+test "a wrong service, time or count of fields gets a message, and a malformed code doesn't"
+    with scenarios {
+  input = """
+     04123 , express , 23:10\x20
+    4a123,express,23:10
+    04\x1b23,express,23:10
+    04123,Express,23:10
+    04123,express,24:00
+    04123,express
+    04123,economy,01:29
+
+    """
+  stdout = """
+     04123 , express , 23:10  -> chute 1
+    4a123,express,23:10 -> hand
+    04\u{fffd}23,express,23:10 -> hand
+    04123,Express,23:10 -> hand
+    04123,express,24:00 -> hand
+    04123,express -> hand
+    04123,economy,01:29 -> chute 1
+
+    """
+  stderr = """
+    chutes: line 4: the service isn't express, standard or economy
+    chutes: line 5: the arrival time isn't HH:MM
+    chutes: line 6: expected CODE,SERVICE,HH:MM
+
+    """
+  expect run_chutes("sort t.table", [("t.table", "flight EAST 1 01:30\nroute * all EAST\n")], input)
+    == CommandResult { exit_code: 1, stdout, stderr }
+}
+
 test "a code that isn't even UTF-8 goes to hand sorting" with scenarios {
   garbled = concat(["04", [0xff], "23,express,23:10\n"])
   expect run_chutes("sort t.table night.csv", [("t.table", hub_table), ("night.csv", garbled)])

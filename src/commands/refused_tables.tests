@@ -15,6 +15,33 @@ test "no parcel is sorted by a table with a flaw" with scenarios {
     == refusal("no route covers 00000 for express")
 }
 
+test "a route is refused if it stands above the line of a flight that it names" with scenarios {
+  expect sort_one_parcel("flight EAST 1 01:30\nroute * all EAST WEST\nflight WEST 4 00:45\n")
+    == refusal("line 2: no flight above this line is named WEST")
+}
+
+test "routes that cross are refused, even if a narrower one covers all that they share"
+    with scenarios {
+  table = """
+    flight EAST 1 01:30
+    route * all EAST
+    route 30000-4Z999 all EAST
+    route 40000-5Z999 all EAST
+    route 4* all EAST
+
+    """
+  expect sort_one_parcel(table) == refusal(
+    "lines 3 and 4 both cover 40000-4Z999 for express, and neither is an exception within the other"
+  )
+}
+
+test "a comment that hides a route behind CR alone is refused" with scenarios {
+  table =
+    "flight EAST 1 01:30\nflight WEST 4 00:45\nroute * all EAST # the rest\rroute 7* all WEST\n"
+  expect sort_one_parcel(table)
+    == refusal("line 3: the comment has a line break in it that isn't LF or CR LF")
+}
+
 test "no parcel is sorted by a table with a wrong cutoff" with scenarios {
   (table, reason): (Text, Str) = each(
     (
