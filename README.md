@@ -183,18 +183,18 @@ includes the report's rows, its flights' names and its counts of codes.
   if they finish, and that they do is only tested.
 
 ## What's only tested
-- The C routine, the glue that calls it, and reading its 0 and 99 as hand and hold. test/cutoffs.sh
+- The C routine, the glue that calls it, and reading its 0 and 99 as hand and hold. test/closing_times.sh
   checks the assumption about its closing times, on every code, service and minute.
 - The commands around the proved parts: reading files, passing each line on, sending an unreadable
   one to hand sorting, printing, messages and exit codes. The proofs stop before anything is printed.
   test/every_code.py checks the output against a separate model, on all 1,296,000 codes and for each
   service. It runs `legacy`, and runs `sort` and `compare` on hub.table, two tables of ranges and two
-  of prefixes. Its times are those on either side of each cutoff. test/edits.py edits each of those
+  of prefixes. Its times are those on either side of each closing time. test/edits.py edits each of those
   tables, and checks `--from` in the same way, and `--parcels` on up to a million parcels.
-  test/service_cutoffs.py adds cutoff lines to three of them, and checks `sort` and each form of
+  test/cutoffs.py adds cutoff lines to three of them, and checks `sort` and each form of
   `compare`.
 - Which cutoffs get a message, and that it comes before any parcel is read. The tests draw flights and
-  cutoffs around noon and midnight, and test/service_cutoffs.py checks the messages against the model.
+  cutoffs around noon and midnight, and test/cutoffs.py checks the messages against the model.
 - The order of the loads, and that none has two zeros.
 - Size. Comparing hub.table takes under half a second. A table with a route for each of the 1,296,000
   codes (test/largest.sh) takes about 6 seconds and 2 GB, and so does comparing two of them. A million

@@ -32,8 +32,10 @@ static Bytes old_routine_chutes(Bytes packed, uint8_t width, Service service, ui
   return (Bytes){chutes, count};
 }
 
-static U16List old_routine_cutoffs(void) {
-  U16List cutoffs = {0};
-  for (int chute = CHUTE_EAST; chute <= CHUTE_LATE; chute++) stet_push(&cutoffs, chute_closes_at[chute]);
-  return cutoffs;
+static U16List old_routine_closing_times(void) {
+  U16List closing_times = {0};
+  for (int chute = CHUTE_EAST; chute <= CHUTE_LATE; chute++) {
+    stet_push(&closing_times, chute_closes_at[chute]);
+  }
+  return closing_times;
 }

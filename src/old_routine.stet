@@ -14,7 +14,7 @@ pub port OldRoutine {
     guarded claim result.size * Int(width) == packed.size
 
   // The times at which the routine's flights close.
-  cutoffs() readonly -> List<u16>
+  closing_times() readonly -> List<u16>
 }
 
 table decode(number: u8) -> Chute {
@@ -31,25 +31,25 @@ fn to_hhmm(minute: Minute) -> u16 {
 }
 
 fn from_hhmm(hhmm: u16) -> Minute {
-  night.from_clock(hhmm / 100, hhmm % 100) else panic("the routine's cutoffs are clock times")
+  night.from_clock(hhmm / 100, hhmm % 100) else panic("the routine's closing times are clock times")
 }
 
 pub fn chute(parcel: Parcel) -> Chute {
   decode(OldRoutine.chute(parcel.code, parcel.service, to_hhmm(parcel.arrival)))
 }
 
-// The start of the night and each cutoff, in order. The routine's answers only change at these.
-fn turning_points(cutoffs: [u16]) -> List<Minute> {
+// The start of the night and each closing time, in order. The routine's answers only change then.
+fn turning_points(closing_times: [u16]) -> List<Minute> {
   claim result.has(0)
   claim every minute: Minute {
-    if cutoffs.has(to_hhmm(minute)) { result.has(minute) }
+    if closing_times.has(to_hhmm(minute)) { result.has(minute) }
   }
 
   claim every i in 0..result.size {
     every j in i + 1..result.size { result[i] < result[j] }
   }
 
-  var minutes: List<Minute> = cutoffs.map(from_hhmm)
+  var minutes: List<Minute> = closing_times.map(from_hhmm)
   minutes.push(0)
   minutes.sort()
   minutes.dedup()
@@ -100,12 +100,13 @@ spec fn only_changes_at(actual: Routing, minutes: [Minute]) -> Bool {
   every minute: Minute { minutes.has(minute) or is_unchanged_at(actual, minute) }
 }
 
-// The survey takes it on trust that chutes only change at the cutoffs. test/cutoffs.sh checks that.
+// The survey takes it on trust that chutes only change at the closing times. test/closing_times.sh
+// checks that.
 pub spec fn has_behaved_as(actual: Routing) -> Bool {
   has_answered_as(actual)
-    and every OldRoutine.cutoffs() returned cutoffs {
+    and every OldRoutine.closing_times() returned closing_times {
       every minute: Minute {
-        cutoffs.has(to_hhmm(minute)) or is_unchanged_at(actual, minute)
+        closing_times.has(to_hhmm(minute)) or is_unchanged_at(actual, minute)
       }
     }
 }
@@ -184,9 +185,9 @@ proof fn lasts_until_next(minutes: [Minute], at: Int, service: Service) {
   }
 }
 
-// Runs the routine on every code, for each service and at each of its cutoffs.
+// Runs the routine on every code, for each service and at each turning point.
 pub fn survey() -> Routing {
-  // Each answer is kept at its own code and service, from its minute until the next cutoff.
+  // Each answer is kept at its own code and service, from its minute until the next turning point.
   claim every actual: Routing {
     if has_behaved_as(actual) {
       every code: Code {
@@ -200,6 +201,6 @@ pub fn survey() -> Routing {
   }
 
   every_code = pack_every_code()
-  minutes = turning_points(OldRoutine.cutoffs())
+  minutes = turning_points(OldRoutine.closing_times())
   Routing { timelines: by_service(service => survey_service(every_code, service, minutes)) }
 }

@@ -45,11 +45,11 @@ test "the survey says what the routine says of single parcels" {
   }
 }
 
-// test/cutoffs.sh checks that there are no others.
-expect turning_points(OldRoutine.cutoffs()).map(night.text)
+// test/closing_times.sh checks that there are no others.
+expect turning_points(OldRoutine.closing_times()).map(night.text)
   == ["12:00", "23:30", "00:45", "01:30", "02:00", "03:30"]
 
-test "noon is a turning point once, however the cutoffs are listed" {
+test "noon is a turning point once, however the closing times are listed" {
   expect turning_points([]) == [0]
   expect turning_points([1159, 0, 1200, 2359, 0]) == [0, 719, 720, 1439]
 }

@@ -2,7 +2,7 @@
 //
 //     flight EAST 1 01:30                  # name, chute, closing time
 //     route 0* express,standard EAST LATE  # codes, services, flights in order of preference
-//     cutoff EAST standard 01:00           # flight, services, closing time for those services
+//     cutoff EAST standard 01:00           # flight, services, those services' own earlier time
 import ./codes { Range }
 import ./night { Minute }
 import ./parcels { ChuteNumber, Service, by_service }

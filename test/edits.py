@@ -38,7 +38,7 @@ def draw_parcels(before, table, ranges, count):
     """Returns sorted codes for each service and minute. Half are at the edge of a range."""
     rng = random.Random(count)
     edges = either_side({end for codes in ranges for end in (codes.start, codes.stop)}, len(CODES))
-    minutes = either_side(before.cutoffs | table.cutoffs, len(NIGHT))
+    minutes = either_side(before.turning_points | table.turning_points, len(NIGHT))
     half = count // (2 * len(SERVICES) * len(minutes)) + 1
     return {
         when: sorted(rng.choices(edges, k=half) + rng.choices(range(len(CODES)), k=half))

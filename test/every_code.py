@@ -28,7 +28,7 @@ def deal_codes(minutes):
 
 def check_sort(table):
     command = ["sort", table.path]
-    minutes = either_side(table.cutoffs, len(NIGHT))
+    minutes = either_side(table.turning_points, len(NIGHT))
     check_sorted(command, table.chutes, {("express", NIGHT.index("00:45")): range(len(CODES))})
     check_sorted(command, table.chutes, deal_codes(minutes))
 
@@ -39,7 +39,7 @@ def check_sort(table):
 
 
 def check_legacy():
-    minutes = either_side(Routine.cutoffs, len(NIGHT))
+    minutes = either_side(Routine.turning_points, len(NIGHT))
     check_sorted(["legacy"], old_chutes, deal_codes(minutes))
 
 

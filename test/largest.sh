@@ -17,7 +17,8 @@ awk 'BEGIN {
 printf 'ZZ999,economy,11:58\nZZ999,economy,11:59\n' | "$PROGRAM" sort table > sorted
 printf 'ZZ999,economy,11:58 -> chute 1440\nZZ999,economy,11:59 -> hold\n' | diff - sorted
 
-# No flight here has both the chute and the cutoff of an old one, and no two neighbors share a flight.
+# No flight here has both the chute and the closing time of an old one, and no two neighbors share
+# a flight.
 "$PROGRAM" compare table > report
 test "$(head -n 1 report)" = \
   '1,296,000 of 1,296,000 codes would go down a different chute, in 1,296,000 ranges.'

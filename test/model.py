@@ -20,7 +20,7 @@ POSITION = {code: position for position, code in enumerate(CODES)}
 PACKED = "\0".join(CODES).encode()
 SERVICES = ["express", "standard", "economy"]
 NIGHT = [f"{hour % 24:02}:{minute:02}" for hour in range(12, 36) for minute in range(60)]
-OLD_CUTOFFS = ["23:30", "00:45", "01:30", "02:00", "03:30"]
+OLD_CLOSING_TIMES = ["23:30", "00:45", "01:30", "02:00", "03:30"]
 HAND, HOLD = 0, 99
 CHUTE_NAMES = {HAND: "hand", HOLD: "hold", **{chute: f"chute {chute}" for chute in range(1, HOLD)}}
 
@@ -50,7 +50,7 @@ def old_chutes(service, minute):
 class Routine:
     """The old side of a comparison, which names no flights."""
     options, warnings, effect = [], [], "go down a different chute"
-    cutoffs = {NIGHT.index(cutoff) for cutoff in OLD_CUTOFFS}
+    turning_points = {NIGHT.index(closes) for closes in OLD_CLOSING_TIMES}
     labels = CHUTE_NAMES
     chutes = staticmethod(old_chutes)
 
@@ -78,7 +78,7 @@ def either_side(edges, count):
 
 class Table:
     def __init__(self, path):
-        self.path, self.flights, self.routes, self.service_cutoffs = path, {}, [], {}
+        self.path, self.flights, self.routes, self.cutoffs = path, {}, [], {}
         self.warnings = []
         for number, line in enumerate(path.read_text().splitlines(), 1):
             kind, *words = line.split("#")[0].split() or [""]
@@ -88,20 +88,21 @@ class Table:
                 self.routes.append((positions(words[0]), service_list(words[1]), words[2:]))
             elif kind == "cutoff":
                 for service in service_list(words[1]):
-                    self.service_cutoffs[words[0], service] = NIGHT.index(words[2])
+                    self.cutoffs[words[0], service] = NIGHT.index(words[2])
                 closes = NIGHT[self.flights[words[0]][1]]
                 if closes != "12:00" and words[2] in NIGHT[NIGHT.index(closes) + 1:]:
                     reason = f"the cutoff has no effect, since the flight closes first, at {closes}"
                     self.warnings.append(f"chutes: {path}: line {number}: {reason}")
 
-        self.cutoffs = {closes for _, closes in self.flights.values()}
-        self.cutoffs |= set(self.service_cutoffs.values())
+        # The minutes at which an answer may change.
+        self.turning_points = {closes for _, closes in self.flights.values()}
+        self.turning_points |= set(self.cutoffs.values())
         self.labels = {chute: f"chute {chute} ({name})" for name, (chute, _) in self.flights.items()}
         self.labels |= {HAND: "hand", HOLD: "hold"}
 
     def is_open(self, name, service, minute):
         has_closed = minute >= self.flights[name][1]
-        is_cut_off = minute >= self.service_cutoffs.get((name, service), len(NIGHT))
+        is_cut_off = minute >= self.cutoffs.get((name, service), len(NIGHT))
         return not has_closed and not is_cut_off
 
     def chutes(self, service, minute):
@@ -120,7 +121,7 @@ class OldTable:
     effect = "get a different chute or flight"
 
     def __init__(self, old, new):
-        self.table, self.options, self.cutoffs = old, ["--from", old.path], old.cutoffs
+        self.table, self.options, self.turning_points = old, ["--from", old.path], old.turning_points
         self.numbers, self.labels, self.warnings = bytearray(256), {}, old.warnings
         for chute, label in old.labels.items():
             self.numbers[chute] = chute if new.labels.get(chute) == label else chute + 100
@@ -165,7 +166,7 @@ def check_compare(before, table):
     assert summary == f"{share} would {before.effect}, in {len(ranges):,} ranges."
     assert all(len(codes) > 0 and len(period) > 0 for codes, _, period, _, _ in rows)
 
-    edges = before.cutoffs | table.cutoffs
+    edges = before.turning_points | table.turning_points
     edges |= {edge for row in rows for edge in (row[2].start, row[2].stop)}
     for service, minute in itertools.product(SERVICES, either_side(edges, len(NIGHT))):
         chutes = before.chutes(service, minute)
@@ -203,7 +204,7 @@ def random_table(seed, draw_patterns):
     """Writes a table in no particular order. The first pattern that's drawn covers every code."""
     rng = random.Random(seed)
     names = [f"F{chute}" for chute in range(1, 9)]
-    closings = OLD_CUTOFFS + ["12:00", "11:59"] + rng.sample(NIGHT, 4)
+    closings = OLD_CLOSING_TIMES + ["12:00", "11:59"] + rng.sample(NIGHT, 4)
     flights = [f"flight {name} {name[1:]} {rng.choice(closings)}" for name in names]
     routes = []
     for pattern in draw_patterns(rng):

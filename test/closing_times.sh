@@ -1,10 +1,10 @@
 #!/bin/sh
-# The comparison only runs the C routine at noon and at its cutoffs. This checks that its answers
-# change at no other minute, for every valid code. The proof of the comparison assumes that.
+# The comparison only runs the C routine at noon and at its closing times. This checks that its
+# answers change at no other minute, for every valid code. The proof of the comparison assumes that.
 set -eu
 legacy=$(dirname "$0")/../legacy
 
-cat > cutoffs.c <<'END'
+cat > closing_times.c <<'END'
 #include <stdio.h>
 #include "chute.h"
 
@@ -31,7 +31,7 @@ int main(void) {
       for (int minute = 0; minute < 1440; minute++) {
         int chute = chute_for(code, service, clock[minute]);
         if (chute != before && !may_change[minute]) {
-          printf("%s changes chute at %04d, which isn't a cutoff\n", code, clock[minute]);
+          printf("%s changes chute at %04d, which isn't a closing time\n", code, clock[minute]);
           return 1;
         }
         before = chute;
@@ -42,5 +42,5 @@ int main(void) {
 }
 END
 
-"${CC:-cc}" -O2 -I"$legacy" -o cutoffs cutoffs.c "$legacy/chute.c"
-./cutoffs
+"${CC:-cc}" -O2 -I"$legacy" -o closing_times closing_times.c "$legacy/chute.c"
+./closing_times

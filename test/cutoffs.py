@@ -15,7 +15,7 @@ def with_cutoffs(table, seed):
     rng = random.Random(seed)
     lines = table.path.read_text().splitlines()
     below = 1 + max(at for at, line in enumerate(lines) if line.startswith("flight"))
-    clocks = [NIGHT[minute] for minute in sorted(table.cutoffs)] + ["12:00", "23:50", "00:15", "11:59"]
+    clocks = [NIGHT[minute] for minute in sorted(table.turning_points)] + ["12:00", "23:50", "00:15", "11:59"]
     for name in table.flights:
         for services in rng.choice(GROUPS):
             lines.insert(rng.randint(below, len(lines)), f"cutoff {name} {services} {rng.choice(clocks)}")
@@ -28,7 +28,7 @@ def with_cutoffs(table, seed):
 hub, ranges, _, prefixes, _ = sample_tables()
 for seed, plain in enumerate([hub, ranges, prefixes]):
     tonight = with_cutoffs(plain, seed)
-    sides = {(minute > tonight.flights[name][1]) for (name, _), minute in tonight.service_cutoffs.items()}
+    sides = {(minute > tonight.flights[name][1]) for (name, _), minute in tonight.cutoffs.items()}
     assert sides == {False, True}, "the table needs both earlier and later cutoffs"
     assert tonight.warnings, "the table needs a cutoff that gets a message"
 
