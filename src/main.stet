@@ -9,6 +9,8 @@ import ./plan { Plan }
 import ./replay { Replay }
 import ./report
 import ./table_file
+import ./table_messages { Invalid }
+import ./table_text
 
 // Sends parcels down sorting chutes, by postal code, service and arrival time. Each parcel is a
 // line such as 04123,express,23:10.
@@ -35,8 +37,8 @@ Comparison is cli.Cli { from as "--from OLD", parcels as "--parcels FILE" }
 // Reads a table, and reports its cutoffs that can have no effect.
 fn read_plan(file: cli.File) -> Plan {
   contents = io.read(file.path())
-  table = table_file.parse(table_file.decode(contents)) catch table_file.Invalid(e) {
-    fail table_file.Invalid { message: "{file}: {e.message}" }
+  table = table_file.parse(table_text.decode(contents)) catch Invalid(e) {
+    fail Invalid { message: "{file}: {e.message}" }
   }
 
   for cutoff in table.late_cutoffs { Log.line("chutes: {file}: {cutoff.message()}") }
@@ -145,7 +147,7 @@ fn main() -> u8 {
   command = cli.read<Command>("chutes", reject_repeats: true) catch e { return cli.report(e) }
   run(command) catch failure {
     match failure {
-      table_file.Invalid(e) => io.report(2, "chutes: {e.message}")
+      Invalid(e) => io.report(2, "chutes: {e.message}")
       io.Error(e) => io.report(2, "chutes: {e}")
     }
   }

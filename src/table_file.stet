@@ -6,19 +6,14 @@
 import ./codes { Range }
 import ./night { Minute }
 import ./parcels { ChuteNumber, Service, by_service }
-import ./plan { Flawed, Flight, Plan }
+import ./plan { Flight, Plan }
 import ./routes { Route }
-
-// What's wrong with a table, in words for the person who edits it.
-pub data Invalid { message: LogLine }
-
-// A cutoff that can have no effect, since its flight `closes` first.
-pub data LateCutoff { line: Int, closes: Minute }
-
-pub fn LateCutoff.message(self) -> LogLine {
-  closes = night.text(@closes)
-  "line {@line}: the cutoff has no effect, since the flight closes first, at {closes}"
+import ./table_messages { LateCutoff, explain, invalid }
+import ./table_spec {
+  has_cutoff, has_one_line_per_cutoff, is_kept, keeps_flights, names_cutoff, names_service, spells,
+  spells_cutoff, spells_flight, spells_route,
 }
+import ./table_text { hides_a_line, words_of }
 
 // A table that's accepted, with the lines that its editor should still hear about.
 pub data Table { plan: Plan, late_cutoffs: List<LateCutoff> }
@@ -35,126 +30,6 @@ type Draft {
   }
 
   claim every number, flight in @flights { @chutes_by_name.get(flight.name) == number }
-
-// The words of a line, before any comment.
-fn words_of(line: Str) -> List<Str> {
-  claim result == line.bytes.cut('#').0.word_list()
-
-  line.cut('#').0.words().list()
-}
-
-// Whether a line's comment runs on past something that an editor may show as the end of a line.
-fn hides_a_line(line: Str) -> Bool {
-  comment = line.cut('#').1 else return false
-  comment.trim_end().chars
-    .any(c => c is '\r' | '\x0b' | '\x0c' | '\u{85}' | '\u{2028}' | '\u{2029}')
-}
-
-// Whether `words` are the line of this flight, which loads from chute `number`.
-spec fn spells_flight(words: [Str], number: ChuteNumber, flight: Flight) -> Bool {
-  words.size == 4
-    and words[0] == "flight"
-    and words[1] == flight.name
-    and words[2].parse_digits(10) == number
-    and night.parse(words[3]) == flight.closes
-}
-
-spec fn names_service(word: [u8], service: Service) -> Bool {
-  word == "all" or word.parts(',').has(service.name.bytes)
-}
-
-spec fn spells_route(words: [Str], route: Route, flights: Map<ChuteNumber, Flight>) -> Bool {
-  words.size == 3 + route.chutes.size
-    and words[0] == "route"
-    and Range.parse(words[1]) == route.codes
-    and (every service: Service {
-      route.services.has(service) == names_service(words[2], service)
-    })
-    and every at, number in route.chutes {
-      flights.get(number) is some(flight) and flight.name == words[3 + at]
-    }
-}
-
-// Whether `words` are a cutoff for the flight with this name, and for this service among others.
-spec fn names_cutoff(words: [Str], name: Str, service: Service) -> Bool {
-  words.size == 4 and words[0] == "cutoff" and words[1] == name and names_service(words[2], service)
-}
-
-// Whether `words` are a cutoff that this flight has, for every service that they name.
-spec fn spells_cutoff(words: [Str], flight: Flight) -> Bool {
-  words.size == 4
-    and words[0] == "cutoff"
-    and words[1] == flight.name
-    and night.parse(words[3]) is some(cutoff)
-    and every service: Service {
-      if names_service(words[2], service) { flight.cutoffs.of(service) == cutoff }
-    }
-}
-
-spec fn has_cutoff(flights: Map<ChuteNumber, Flight>, name: Str, service: Service) -> Bool {
-  any _, flight in flights {
-    flight.name == name and flight.cutoffs.of(service) is not none
-  }
-}
-
-// Whether `later` is the same flight, though it may have gained cutoffs.
-spec fn extends(later: Flight, flight: Flight) -> Bool {
-  later.name == flight.name and later.closes == flight.closes and every service: Service {
-    flight.cutoffs.of(service) is none or later.cutoffs.of(service) == flight.cutoffs.of(service)
-  }
-}
-
-spec fn keeps_flights(later: Map<ChuteNumber, Flight>, flights: Map<ChuteNumber, Flight>) -> Bool {
-  every number, flight in flights { later.get(number) is some(kept) and extends(kept, flight) }
-}
-
-// Whether these flights and routes are what `lines` say, with nothing left out and nothing added.
-spec fn spells(lines: [Str], flights: Map<ChuteNumber, Flight>, listed: [Route]) -> Bool {
-  (every at, line in lines { is_kept(words_of(line), at + 1, flights, listed) })
-    and (every number, flight in flights {
-      any line in lines { spells_flight(words_of(line), number, flight) }
-    })
-    and (every route in listed {
-      1 <= route.line <= lines.size
-        and spells_route(words_of(lines[route.line - 1]), route, flights)
-    })
-    and every i in 0..listed.size {
-      every j in i + 1..listed.size { listed[i].line < listed[j].line }
-    }
-}
-
-// Whether a line with these words is blank, or has its flight, its cutoff or its route.
-spec fn is_kept(
-  words: [Str],
-  line: Int,
-  flights: Map<ChuteNumber, Flight>,
-  listed: [Route],
-) -> Bool {
-  words.size == 0
-    or (any number, flight in flights { spells_flight(words, number, flight) })
-    or (any _, flight in flights { spells_cutoff(words, flight) })
-    or any route in listed { route.line == line }
-}
-
-// Whether there's just one line for each cutoff that the flights have, and none for any other.
-spec fn has_one_line_per_cutoff(lines: [Str], flights: Map<ChuteNumber, Flight>) -> Bool {
-  every name: Text {
-    every service: Service {
-      lines.count(line => names_cutoff(words_of(line), name, service))
-        == if has_cutoff(flights, name, service) { 1 } else { 0 }
-    }
-  }
-}
-
-// Later lines don't undo an earlier one.
-proof fn stays_kept(words: [Str], line: Int, earlier: Draft, later: Draft) {
-  require is_kept(words, line, earlier.flights, earlier.routes)
-  require keeps_flights(later.flights, earlier.flights)
-  require every route in earlier.routes { later.routes.has(route) }
-  claim is_kept(words, line, later.flights, later.routes)
-}
-
-fn invalid(take message: LogLine) -> Invalid { Invalid { message } }
 
 fn parse_chute(word: Str) -> ChuteNumber? { ChuteNumber.of(try word.parse_digits(10)) }
 
@@ -288,28 +163,6 @@ fn Draft.add_line(edit self, text: Str, line: Int) {
   }
 }
 
-fn explain(flawed: Flawed) -> LogLine {
-  service = flawed.service.name
-  match flawed.flaw {
-    :gap(range) => "no route covers {range} for {service}"
-    :clash(a, b) => {
-      shared = Range { first: b.codes.first, last: min(a.codes.last, b.codes.last) }
-      lines: LogLine = "lines {min(a.line, b.line)} and {max(a.line, b.line)}"
-      "{lines} both cover {shared} for {service}, and neither is an exception within the other"
-    }
-  }
-}
-
-// Returns a table's text, or names its first line that isn't UTF-8.
-pub fn decode(contents: [u8]) -> Str {
-  claim if contents.utf8() is some(text) { succeeds and result == text } else { fails }
-
-  if contents.utf8() is some(text) { return text }
-  at = contents.find_invalid_utf8() else panic("what isn't UTF-8 has an invalid byte")
-  line = contents[..at].count(byte => byte == '\n') + 1
-  fail invalid("line {line}: it isn't UTF-8 text")
-}
-
 pub fn parse(text: Str) -> Table {
   claim if succeeds {
     spells(text.lines(), result.plan.flights, result.plan.routes)
@@ -347,4 +200,12 @@ pub fn parse(text: Str) -> Table {
   }
 
   Table { plan: tonight, late_cutoffs: take draft.late_cutoffs }
+}
+
+// Later lines don't undo an earlier one.
+proof fn stays_kept(words: [Str], line: Int, earlier: Draft, later: Draft) {
+  require is_kept(words, line, earlier.flights, earlier.routes)
+  require keeps_flights(later.flights, earlier.flights)
+  require every route in earlier.routes { later.routes.has(route) }
+  claim is_kept(words, line, later.flights, later.routes)
 }
