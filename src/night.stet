@@ -8,6 +8,8 @@ const noon = 12 * 60
 // Minutes since noon.
 pub type Minute = Int where 0 <= it < length
 
+pub const start: Minute = 0  // 12:00
+
 pub fn from_clock(hour: Int, minute: Int) -> Minute? {
   if not (0 <= hour < 24 and 0 <= minute < 60) { return none }
   (hour * 60 + minute + noon) % length

@@ -9,6 +9,9 @@ import ./steps { Steps }
 
 pub data Flight { name: Text, closes: Minute, cutoffs: ByService<Minute?> = by_service(_ => none) }
 
+// A flight is canceled by closing it at 12:00, so that it's never open.
+pub fn Flight.is_canceled(self) -> Bool { @closes == night.start }
+
 // The first minute at which the flight isn't open for a service. A cutoff can bring that forward,
 // but it can't put it back, or a parcel would be sent to a flight that has closed.
 fn Flight.closes_for(self, service: Service) -> Minute {

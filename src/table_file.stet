@@ -116,9 +116,11 @@ fn Draft.add_cutoff(edit self, words: [Str], line: Int) {
   @flights[number].cutoffs =
     by_service(service => if services.has(service) { cutoff } else { earlier.of(service) })
 
-  // A flight that closes at 12:00 is canceled, and may keep its cutoffs for another night.
-  closes = @flights[number].closes
-  if 0 < closes < cutoff { @late_cutoffs.push(LateCutoff { line, closes }) }
+  // A canceled flight may keep its cutoffs for another night.
+  flight = @flights[number]
+  if flight.closes < cutoff and not flight.is_canceled() {
+    @late_cutoffs.push(LateCutoff { line, closes: flight.closes })
+  }
 }
 
 fn Draft.add_line(edit self, text: Str, line: Int) {
@@ -171,7 +173,7 @@ pub fn parse(text: Str) -> Table {
   claim if succeeds { has_one_line_per_cutoff(text.lines(), result.plan.flights) }
 
   var draft = Draft {}
-  lines = text.lines()
+  lines = text.lines()  // This also drops a byte-order mark at the very start of the table.
   for index, line in lines {
     invariant spells(lines[..index], draft.flights, draft.routes)
     invariant has_one_line_per_cutoff(lines[..index], draft.flights)
@@ -195,11 +197,9 @@ pub fn parse(text: Str) -> Table {
     }
   }
 
-  tonight = Plan(take draft.flights, take draft.routes) catch flawed {
-    fail invalid(explain(flawed))
-  }
+  plan = Plan(take draft.flights, take draft.routes) catch flawed { fail invalid(explain(flawed)) }
 
-  Table { plan: tonight, late_cutoffs: take draft.late_cutoffs }
+  Table { plan, late_cutoffs: take draft.late_cutoffs }
 }
 
 // Later lines don't undo an earlier one.
