@@ -1,9 +1,11 @@
 // What tonight's table is compared with.
 import ./changes { Change, Move, Reassigned }
 import ./codes
+import ./destinations { ChuteNumber, Destination }
 import ./old_routine
-import ./parcels { ChuteNumber, Destination, Parcel, Routing }
+import ./parcels { Parcel }
 import ./plan { Plan }
+import ./routing { Routing }
 
 pub type Baseline = old_routine | old_table(Plan)
 

@@ -1,7 +1,10 @@
 // Finds the codes that two routings send down different chutes, or to different flights.
+import ./by_service { ByService }
 import ./codes { Code }
+import ./destinations { Chute, ChuteNumber }
 import ./night { Minute }
-import ./parcels { ByService, Chute, ChuteNumber, Routing, Service, Timeline }
+import ./parcels { Service }
+import ./routing { Routing, Timeline }
 import ./steps { Position, Span, Steps }
 
 pub data Move { from: Chute, to: Chute }

@@ -1,4 +1,4 @@
-import ./parcels { by_service }
+import ./by_service { by_service }
 
 // A small world. The last chute of a row lasts all night, and the last row covers every later code.
 type Choice = first | second | hold

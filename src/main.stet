@@ -3,8 +3,9 @@ import io
 import printf
 import ./baseline { Baseline }
 import ./changes { Change }
+import ./destinations { Chute }
 import ./old_routine
-import ./parcels { Chute, Parcel }
+import ./parcels { Parcel }
 import ./plan { Plan }
 import ./replay { Replay }
 import ./report

@@ -1,7 +1,10 @@
 // The older C routine in legacy/. old_routine.c answers the port.
+import ./by_service { by_service }
 import ./codes { Code }
+import ./destinations { Chute }
 import ./night { Minute }
-import ./parcels { Chute, Parcel, Routing, Service, Timeline, by_service }
+import ./parcels { Parcel, Service }
+import ./routing { Routing, Timeline }
 import ./steps { Steps }
 
 pub port OldRoutine {

@@ -1,7 +1,5 @@
-// What the scanner reads from a parcel, and where a parcel can go.
-import ./codes { Code }
+// Reads a scanner's line as a parcel.
 import ./night { Minute }
-import ./steps { Steps }
 
 pub type Service = express | standard | economy
 
@@ -9,56 +7,6 @@ pub fn Service.parse(word: [u8]) -> Service? {
   claim every service: Service { (result == service) == (word == service.name.bytes) }
 
   Service.from_name(try word.utf8())
-}
-
-pub data ByService<T> { express: T, standard: T, economy: T }
-
-pub fn ByService.of(self, service: Service) -> read T {
-  match service {
-    :express => @express
-    :standard => @standard
-    :economy => @economy
-  }
-}
-
-pub fn by_service<T, E>(f: fn(Service) -> T fails E) -> ByService<T> {
-  ByService { express: f(:express), standard: f(:standard), economy: f(:economy) }
-}
-
-pub type ChuteNumber = Int where it >= 1
-
-pub type Chute =
-  | aircraft(ChuteNumber)
-  | hold  // to wait for the next night
-  | hand  // to be sorted by a person
-
-pub Chute is Shown {
-  fn text(self) -> Text {
-    match self {
-      :aircraft(number) => "chute {number}"
-      :hold => "hold"
-      :hand => "hand"
-    }
-  }
-}
-
-// A chute, with the name of its flight if it's known to have one.
-pub data Destination { chute: Chute, flight: Text? }
-
-pub Destination is Shown {
-  fn text(self) -> Text {
-    if @flight is some(name) { "{@chute} ({name})" } else { "{@chute}" }
-  }
-}
-
-// A chute for each minute of the night.
-pub type Timeline = Steps<Chute>
-
-// Where every parcel with a valid code goes: for each service, a timeline for each code.
-pub data Routing { timelines: ByService<Steps<Timeline>> }
-
-pub fn Routing.chute(self, code: Code, service: Service, arrival: Minute) -> Chute {
-  @timelines.of(service).at(code).at(arrival)
 }
 
 // The code is just as it was scanned, so it may be malformed.

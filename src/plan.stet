@@ -1,10 +1,11 @@
 // A night's flights and routes, which choose each parcel's chute.
+import ./by_service { ByService, by_service }
 import ./codes { Code }
+import ./destinations { Chute, ChuteNumber, Destination }
 import ./night { Minute }
-import ./parcels {
-  ByService, Chute, ChuteNumber, Destination, Parcel, Routing, Service, Timeline, by_service,
-}
+import ./parcels { Parcel, Service }
 import ./routes { Flaw, Route }
+import ./routing { Routing, Timeline }
 import ./steps { Steps }
 
 pub data Flight { name: Text, closes: Minute, cutoffs: ByService<Minute?> = by_service(_ => none) }

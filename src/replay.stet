@@ -1,7 +1,8 @@
 // Counts where a night's parcels go on both sides of a comparison.
 import ./changes { Change, Move, Place }
 import ./codes
-import ./parcels { Chute, Destination, Parcel }
+import ./destinations { Chute, Destination }
+import ./parcels { Parcel }
 
 // How many parcels each side sends to a destination.
 pub data Load { before: Int, after: Int }

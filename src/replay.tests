@@ -1,6 +1,6 @@
 import ./table_file
 
-fn flight(number: parcels.ChuteNumber, name: Str) -> Destination {
+fn flight(number: destinations.ChuteNumber, name: Str) -> Destination {
   Destination { chute: :aircraft(number), flight: name }
 }
 

@@ -3,8 +3,9 @@ import unicode
 import ./baseline { Baseline }
 import ./changes { Change, Periods, Place }
 import ./codes { Range }
+import ./destinations { Chute }
 import ./night
-import ./parcels { Chute, Service }
+import ./parcels { Service }
 import ./plan { Plan }
 import ./replay { Replay }
 

@@ -1,6 +1,7 @@
 // Decides which of a service's routes each code follows.
 import ./codes { Code, Range }
-import ./parcels { ChuteNumber, Service }
+import ./destinations { ChuteNumber }
+import ./parcels { Service }
 import ./steps { Steps }
 
 // Parcels with these codes and services take the first of `chutes` whose flight is open. `line` is

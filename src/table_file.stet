@@ -3,9 +3,11 @@
 //     flight EAST 1 01:30                  # name, chute, closing time
 //     route 0* express,standard EAST LATE  # codes, services, flights in order of preference
 //     cutoff EAST standard 01:00           # flight, services, those services' own earlier time
+import ./by_service { by_service }
 import ./codes { Range }
+import ./destinations { ChuteNumber }
 import ./night { Minute }
-import ./parcels { ChuteNumber, Service, by_service }
+import ./parcels { Service }
 import ./plan { Flight, Plan }
 import ./routes { Route }
 import ./table_messages { LateCutoff, explain, invalid }

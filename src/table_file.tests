@@ -38,7 +38,7 @@ test "a cutoff is read wherever it stands below its flight, even if no route use
       + "route * all A\n\tcutoff B all 00:00#unused\r\ncutoff A express 11:59"
   ).plan
   expect read.flights.values().map(flight => flight.cutoffs) == [
-    parcels.ByService { express: 1439, standard: none, economy: 30 },
+    by_service.ByService { express: 1439, standard: none, economy: 30 },
     by_service(_ => 720),
     by_service(_ => none),
   ]

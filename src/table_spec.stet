@@ -1,8 +1,9 @@
 // What a table's lines mean, for the claims in table_file.stet. None of this runs, and it's kept
 // apart from the parser so that one slip can't change both.
 import ./codes { Range }
+import ./destinations { ChuteNumber }
 import ./night
-import ./parcels { ChuteNumber, Service }
+import ./parcels { Service }
 import ./plan { Flight }
 import ./routes { Route }
 import ./table_text { words_of }
