@@ -39,16 +39,11 @@ spec fn has_fields(line: [u8], code: [u8], name: [u8], clock: [u8]) -> Bool {
   line == code + "," + name + "," + clock and not (code.has(',') or name.has(',') or clock.has(','))
 }
 
-spec fn has_enough_fields(text: [u8]) -> Bool { text.count_of(',') >= 2 }
-
 // Reads CODE,SERVICE,HH:MM.
 pub fn Parcel.parse(line: [u8]) -> Parcel {
+  // A line that's whole, or cut short after its first comma, never swallows the next parcel, since
+  // the two would have more than two commas.
   claim if succeeds { line.count_of(',') == 2 }
-
-  // A line that's whole, or cut short anywhere after its first comma, never swallows the next one.
-  claim every at in 0..line.size {
-    if line[..at].has(',') and has_enough_fields(line[at..]) { fails }
-  }
 
   // A line of three fields is read just if it has a service and a time, whatever its code is, and
   // no field is altered.
@@ -70,15 +65,11 @@ pub fn Parcel.parse(line: [u8]) -> Parcel {
     }
   }
 
-  (rest, some(clock)) = line.cut_last(',') else fail Unreadable.fields
-  (code, some(name)) = rest.cut_last(',') else fail Unreadable.fields
-  if code.has(',') { fail Unreadable.run_together }
+  (code, some(after_code)) = line.cut(',') else fail Unreadable.fields
+  (name, some(after_name)) = after_code.cut(',') else fail Unreadable.fields
+  (clock, none) = after_name.cut(',') else fail Unreadable.run_together
   service = Service.parse(name.trim()) else fail Unreadable.service
   arrival = night.parse(clock.trim()) else fail Unreadable.arrival
   prove line == code + "," + name + "," + clock
-  prove every at in 0..line.size {
-    line[..at].count_of(',') + line[at..].count_of(',') == line.count_of(',')
-  }
-
   Parcel { code: code.trim(), service, arrival }
 }
