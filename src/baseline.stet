@@ -1,7 +1,7 @@
-// What tonight's table is compared with.
+// What tonight's table is compared with: the old routine, or last night's table.
 import ./changes { Change, Move, Reassigned }
 import ./codes
-import ./destinations { ChuteNumber, Destination }
+import ./destinations { Chute, ChuteNumber, Destination }
 import ./old_routine
 import ./parcels { Parcel }
 import ./plan { Plan }
@@ -9,15 +9,15 @@ import ./routing { Routing }
 
 pub type Baseline = old_routine | old_table(Plan)
 
-fn reassigned(before: Plan, tonight: Plan) -> Reassigned {
+fn reassigned(last_night: Plan, tonight: Plan) -> Reassigned {
   claim every number: ChuteNumber {
     result.has(number)
-      == (before.flights.has(number)
-        and before.destination(:aircraft(number)) != tonight.destination(:aircraft(number)))
+      == (last_night.flights.has(number)
+        and last_night.destination(:aircraft(number)) != tonight.destination(:aircraft(number)))
   }
 
-  Set.of(before.flights.keys().filter(number => {
-    before.destination(:aircraft(number)) != tonight.destination(:aircraft(number))
+  Set.of(last_night.flights.keys().filter(number => {
+    last_night.destination(:aircraft(number)) != tonight.destination(:aircraft(number))
   }))
 }
 
@@ -43,14 +43,14 @@ pub fn Baseline.find_changes(self, tonight: Plan) -> List<Change> {
 
   // Between tables, it's listed just if `sort` would give it another chute or a flight with another
   // name, and then with both of its chutes.
-  claim if self is :old_table(before) {
+  claim if self is :old_table(last_night) {
     every parcel: Parcel {
       if codes.parse(parcel.code) is some(code) {
         every move: Move {
           changes.says(result, code, parcel.service, parcel.arrival, move)
-            == (move.from == before.chute(parcel)
+            == (move.from == last_night.chute(parcel)
               and move.to == tonight.chute(parcel)
-              and before.destination(move.from) != tonight.destination(move.to))
+              and last_night.destination(move.from) != tonight.destination(move.to))
         }
       }
     }
@@ -58,16 +58,26 @@ pub fn Baseline.find_changes(self, tonight: Plan) -> List<Change> {
 
   match self {
     :old_routine => changes.compare(old_routine.survey(), tonight.routing(), Set())
-    :old_table(before) => {
-      changes.compare(before.routing(), tonight.routing(), reassigned(before, tonight))
+    :old_table(last_night) => {
+      changes.compare(last_night.routing(), tonight.routing(), reassigned(last_night, tonight))
     }
   }
 }
 
-// Where this side sends a parcel. The old routine knows no names, so its chutes take tonight's.
-pub fn Baseline.destination(self, parcel: Parcel, tonight: Plan) -> Destination {
+// The old routine knows no flights' names, and the two functions below deal with that differently.
+// The ranges show each side's own answer, so there the routine's chutes have no names.
+pub fn Baseline.listed_as(self, chute: Chute) -> Destination {
+  match self {
+    :old_routine => Destination { chute, flight: none }
+    :old_table(last_night) => last_night.destination(chute)
+  }
+}
+
+// The loads have one row for each destination, which both sides share. So there the routine's
+// chutes take tonight's names, or a chute that hasn't changed would have two rows.
+pub fn Baseline.counted_as(self, parcel: Parcel, tonight: Plan) -> Destination {
   match self {
     :old_routine => tonight.destination(old_routine.chute(parcel))
-    :old_table(before) => before.destination(before.chute(parcel))
+    :old_table(last_night) => last_night.destination(last_night.chute(parcel))
   }
 }

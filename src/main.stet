@@ -107,7 +107,7 @@ fn replay_parcels(
   exit_code = read_parcels(file, (_, scanned) => match scanned {
     some(parcel) => {
       to = tonight.destination(tonight.chute(parcel))
-      counts.add(parcel, baseline.destination(parcel, tonight), to, found)
+      counts.add(parcel, baseline.counted_as(parcel, tonight), to, found)
     }
     none => counts.add_unreadable()
   })
@@ -117,19 +117,19 @@ fn replay_parcels(
 
 fn compare(table: cli.File, options: Comparison) -> u8 {
   tonight = read_plan(table)
-  before: Baseline = if options.from is some(file) {
+  baseline: Baseline = if options.from is some(file) {
     :old_table(read_plan(file))
   } else {
     :old_routine
   }
 
-  found = before.find_changes(tonight)
+  found = baseline.find_changes(tonight)
   (counts, exit_code): (Replay?, u8) = match options.parcels {
-    some(file) => replay_parcels(file, before, tonight, found)
+    some(file) => replay_parcels(file, baseline, tonight, found)
     none => (none, 0)
   }
 
-  io.with_stdout(add => add(report.text(found, before, tonight, counts)))
+  io.with_stdout(add => add(report.text(found, baseline, tonight, counts)))
   exit_code
 }
 

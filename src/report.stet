@@ -3,21 +3,12 @@ import unicode
 import ./baseline { Baseline }
 import ./changes { Change, Periods, Place }
 import ./codes { Range }
-import ./destinations { Chute }
 import ./night
 import ./parcels { Service }
 import ./plan { Plan }
 import ./replay { Replay }
 
 fn range_of(change: Change) -> Range { Range { first: change.first, last: change.last } }
-
-// The old routine knows no flights' names.
-fn old_answer(chute: Chute, before: Baseline) -> Text {
-  match before {
-    :old_routine => "{chute}"
-    :old_table(last_night) => "{last_night.destination(chute)}"
-  }
-}
 
 // Names services as a table would.
 fn names_of(services: [Service]) -> Text {
@@ -26,7 +17,12 @@ fn names_of(services: [Service]) -> Text {
 
 // Services whose parcels change in the same way are a group. Only the first row has the codes, and
 // only a group's first row has its services.
-fn rows_for(change: Change, before: Baseline, tonight: Plan, counts: Replay?) -> List<List<Text>> {
+fn rows_for(
+  change: Change,
+  baseline: Baseline,
+  tonight: Plan,
+  counts: Replay?,
+) -> List<List<Text>> {
   var groups = List<Periods>()
   for service in Service.all { groups.push_unique(change.value.of(service)) }
 
@@ -40,7 +36,7 @@ fn rows_for(change: Change, before: Baseline, tonight: Plan, counts: Replay?) ->
         if rows.is_empty() { range.size().with_commas() } else { "" },
         if index == 0 { names_of(services) } else { "" },
         "{night.text(period.first)}-{night.text(period.last)}",
-        old_answer(period.value.from, before),
+        "{baseline.listed_as(period.value.from)}",
         "{tonight.destination(period.value.to)}",
       ]
       if counts is some(replayed) {
@@ -56,8 +52,8 @@ fn rows_for(change: Change, before: Baseline, tonight: Plan, counts: Replay?) ->
   rows
 }
 
-fn ranges_text(found: [Change], before: Baseline, tonight: Plan, counts: Replay?) -> Text {
-  (effect, old_heading) = match before {
+fn ranges_text(found: [Change], baseline: Baseline, tonight: Plan, counts: Replay?) -> Text {
+  (effect, old_heading) = match baseline {
     :old_routine => ("go down a different chute", "Old routine")
     :old_table(_) => ("get a different chute or flight", "Old table")
   }
@@ -73,7 +69,7 @@ fn ranges_text(found: [Change], before: Baseline, tonight: Plan, counts: Replay?
   if counts is not none { rows[0].push("Parcels") }
   for change in found {
     rows.push([])
-    rows.append(rows_for(change, before, tonight, counts))
+    rows.append(rows_for(change, baseline, tonight, counts))
   }
 
   "{summary}\n{unicode.format_table(rows, [:left, :right, :left, :left, :left, :left, :right])}"
@@ -96,8 +92,8 @@ fn counts_text(counts: Replay) -> Text {
   "{totals}\n{unicode.format_table(rows, [:left, :right, :right])}"
 }
 
-pub fn text(found: [Change], before: Baseline, tonight: Plan, counts: Replay?) -> Text {
-  var report = ranges_text(found, before, tonight, counts)
+pub fn text(found: [Change], baseline: Baseline, tonight: Plan, counts: Replay?) -> Text {
+  var report = ranges_text(found, baseline, tonight, counts)
   if counts is some(replayed) { report.add("\n{counts_text(replayed)}") }
   report
 }
