@@ -1,4 +1,4 @@
-"""A plain model of the program on all 1,296,000 codes, which the scripts beside it share.
+"""A plain model of the program on all 1,296,000 codes.
 
 The model has one byte for each code, which is its chute. It gets the old chutes by calling the C
 routine itself, and shares nothing with the program.
@@ -7,13 +7,11 @@ import bisect
 import ctypes
 import itertools
 import os
-import random
-import re
 import string
 import subprocess
 from pathlib import Path
 
-PROJECT = Path(__file__).resolve().parent.parent
+PROJECT = Path(__file__).resolve().parents[2]
 SYMBOLS = string.digits + string.ascii_uppercase
 CODES = ["".join(code) for code in itertools.product(*[SYMBOLS] * 2, *[string.digits] * 3)]
 POSITION = {code: position for position, code in enumerate(CODES)}
@@ -132,95 +130,3 @@ class OldTable:
 
     def malformed(self, _code, _service, _minute):
         return HAND
-
-
-def run(*arguments, text=""):
-    command = [os.environ["PROGRAM"], *arguments]
-    return subprocess.run(command, input=text, stdout=subprocess.PIPE, text=True, check=True).stdout
-
-
-def read_report(text, before, table):
-    """Returns the summary, the ranges, and rows of (codes, services, minutes, old, new)."""
-    old_numbers = {name: chute for chute, name in before.labels.items()}
-    new_numbers = {name: chute for chute, name in table.labels.items()}
-    summary, _, _headings, *lines = text.splitlines()
-    ranges, rows = [], []
-    for line in filter(None, lines):
-        *labels, times, old, new = re.split(" {2,}", line.strip())
-        if len(labels) == 3:
-            ranges.append(positions(labels[0]))
-            assert labels[1] == f"{len(ranges[-1]):,}", line
-        if labels:
-            services = service_list(labels[-1])
-        minutes = range(NIGHT.index(times[:5]), NIGHT.index(times[6:]) + 1)
-        rows.append((ranges[-1], services, minutes, old_numbers[old], new_numbers[new]))
-    return summary, ranges, rows
-
-
-def check_compare(before, table):
-    """Making the reported changes to the old chutes has to give the new ones, and each is real."""
-    report = run("compare", table.path, *before.options)
-    summary, ranges, rows = read_report(report, before, table)
-    assert all(a.stop <= b.start for a, b in zip(ranges, ranges[1:]))
-    share = f"{sum(map(len, ranges)):,} of {len(CODES):,} codes"
-    assert summary == f"{share} would {before.effect}, in {len(ranges):,} ranges."
-    assert all(len(codes) > 0 and len(period) > 0 for codes, _, period, _, _ in rows)
-
-    edges = before.turning_points | table.turning_points
-    edges |= {edge for row in rows for edge in (row[2].start, row[2].stop)}
-    for service, minute in itertools.product(SERVICES, either_side(edges, len(NIGHT))):
-        chutes = before.chutes(service, minute)
-        for codes, services, period, old, new in rows:
-            if service in services and minute in period:
-                assert old != new and chutes.count(old, codes.start, codes.stop) == len(codes)
-                chutes[codes.start:codes.stop] = bytes([new]) * len(codes)
-        assert chutes == table.chutes(service, minute), (table.path, service, NIGHT[minute])
-    return report
-
-
-def nested_ranges(rng, first, last, depth):
-    yield f"{CODES[first]}-{CODES[last]}"
-    if depth > 0 and last - first > 4:
-        cuts = [first, *sorted(rng.sample(range(first + 1, last + 1), 4)), last + 1]
-        for start, stop in rng.sample(list(zip(cuts, cuts[1:])), 3):
-            yield from nested_ranges(rng, start, stop - 1, depth - 1)
-
-
-def nested_prefixes(rng, prefix):
-    """Yields prefixes of every length, with ranges and single codes among them."""
-    if len(prefix) == 5:
-        yield prefix + rng.choice(["", "*"])
-        return
-
-    yield prefix + "*"
-    symbols = SYMBOLS if len(prefix) < 2 else string.digits
-    low, high = sorted(rng.sample(symbols[1:], 2))
-    yield f"{CODES[positions(prefix + low + '*')[0]]}-{CODES[positions(prefix + high + '*')[-1]]}"
-    for symbol in sorted({"0", "9", symbols[-1], low}):
-        yield from nested_prefixes(rng, prefix + symbol)
-
-
-def random_table(seed, draw_patterns):
-    """Writes a table in no particular order. The first pattern that's drawn covers every code."""
-    rng = random.Random(seed)
-    names = [f"F{chute}" for chute in range(1, 9)]
-    closings = OLD_CLOSING_TIMES + ["12:00", "11:59"] + rng.sample(NIGHT, 4)
-    flights = [f"flight {name} {name[1:]} {rng.choice(closings)}" for name in names]
-    routes = []
-    for pattern in draw_patterns(rng):
-        services = rng.choice(["all", *SERVICES, "economy,express"]) if routes else "all"
-        choices = " ".join(rng.choices(names, k=rng.randint(1, 4)))
-        routes.append(f"route {pattern} {services} {choices}")
-
-    rng.shuffle(routes)
-    path = Path(f"random{seed}.table")
-    path.write_text("\n".join(flights + routes))
-    return Table(path)
-
-
-def sample_tables():
-    return [
-        Table(PROJECT / "hub.table"),
-        *(random_table(seed, lambda rng: nested_ranges(rng, 0, len(CODES) - 1, 5)) for seed in (1, 2)),
-        *(random_table(seed, lambda rng: nested_prefixes(rng, "")) for seed in (3, 4)),
-    ]
