@@ -14,5 +14,6 @@ for seed, plain in enumerate([hub, ranges, prefixes]):
     assert tonight.warnings, "the table needs a cutoff that gets a message"
 
     check_sort(tonight)
-    for before in [Routine, OldTable(plain, tonight), OldTable(with_cutoffs(plain, seed + 10), tonight)]:
-        check_replay(before, tonight, check_compare(before, tonight), 5_000)
+    last_night = with_cutoffs(plain, seed + 10)
+    for baseline in [Routine, OldTable(plain, tonight), OldTable(last_night, tonight)]:
+        check_replay(baseline, tonight, check_compare(baseline, tonight), 5_000)

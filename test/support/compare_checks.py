@@ -3,13 +3,13 @@ import itertools
 import re
 
 from .model import CODES, NIGHT, SERVICES, either_side, positions, service_list
-from .program import run
+from .program import run_compare
 
 
-def read_report(text, before, table):
+def read_report(text, baseline, table):
     """Returns the summary, the ranges, and rows of (codes, services, minutes, old, new)."""
-    old_numbers = {name: chute for chute, name in before.labels.items()}
-    new_numbers = {name: chute for chute, name in table.labels.items()}
+    old_bytes = {str(destination): byte for byte, destination in baseline.destinations.items()}
+    new_bytes = {str(destination): byte for byte, destination in table.destinations.items()}
     summary, _, _headings, *lines = text.splitlines()
     ranges, rows = [], []
     for line in filter(None, lines):
@@ -20,23 +20,23 @@ def read_report(text, before, table):
         if labels:
             services = service_list(labels[-1])
         minutes = range(NIGHT.index(times[:5]), NIGHT.index(times[6:]) + 1)
-        rows.append((ranges[-1], services, minutes, old_numbers[old], new_numbers[new]))
+        rows.append((ranges[-1], services, minutes, old_bytes[old], new_bytes[new]))
     return summary, ranges, rows
 
 
-def check_compare(before, table):
+def check_compare(baseline, table):
     """Making the reported changes to the old chutes has to give the new ones, and each is real."""
-    report = run("compare", table.path, *before.options)
-    summary, ranges, rows = read_report(report, before, table)
+    report = run_compare(baseline, table)
+    summary, ranges, rows = read_report(report, baseline, table)
     assert all(a.stop <= b.start for a, b in zip(ranges, ranges[1:]))
     share = f"{sum(map(len, ranges)):,} of {len(CODES):,} codes"
-    assert summary == f"{share} would {before.effect}, in {len(ranges):,} ranges."
+    assert summary == f"{share} would {baseline.effect}, in {len(ranges):,} ranges."
     assert all(len(codes) > 0 and len(period) > 0 for codes, _, period, _, _ in rows)
 
-    edges = before.turning_points | table.turning_points
+    edges = baseline.turning_points | table.turning_points
     edges |= {edge for row in rows for edge in (row[2].start, row[2].stop)}
     for service, minute in itertools.product(SERVICES, either_side(edges, len(NIGHT))):
-        chutes = before.chutes(service, minute)
+        chutes = baseline.chutes(service, minute)
         for codes, services, period, old, new in rows:
             if service in services and minute in period:
                 assert old != new and chutes.count(old, codes.start, codes.stop) == len(codes)

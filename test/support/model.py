@@ -1,7 +1,8 @@
 """A plain model of the program on all 1,296,000 codes.
 
-The model has one byte for each code, which is its chute. It gets the old chutes by calling the C
-routine itself, and shares nothing with the program.
+The model has one byte for each code, which is its chute, and each side has `destinations` that say
+what its bytes stand for. It gets the old chutes by calling the C routine itself, and shares nothing
+with the program.
 """
 import bisect
 import ctypes
@@ -10,6 +11,7 @@ import os
 import string
 import subprocess
 from pathlib import Path
+from typing import NamedTuple
 
 PROJECT = Path(__file__).resolve().parents[2]
 SYMBOLS = string.digits + string.ascii_uppercase
@@ -21,6 +23,14 @@ NIGHT = [f"{hour % 24:02}:{minute:02}" for hour in range(12, 36) for minute in r
 OLD_CLOSING_TIMES = ["23:30", "00:45", "01:30", "02:00", "03:30"]
 HAND, HOLD = 0, 99
 CHUTE_NAMES = {HAND: "hand", HOLD: "hold", **{chute: f"chute {chute}" for chute in range(1, HOLD)}}
+
+
+class Destination(NamedTuple):
+    chute: int
+    flight: str | None = None
+
+    def __str__(self):
+        return CHUTE_NAMES[self.chute] + (f" ({self.flight})" if self.flight else "")
 
 
 def build_old_routine():
@@ -47,9 +57,9 @@ def old_chutes(service, minute):
 
 class Routine:
     """The old side of a comparison, which names no flights."""
-    options, warnings, effect = [], [], "go down a different chute"
+    path, warnings, effect = None, [], "go down a different chute"
     turning_points = {NIGHT.index(closes) for closes in OLD_CLOSING_TIMES}
-    labels = CHUTE_NAMES
+    destinations = {chute: Destination(chute) for chute in CHUTE_NAMES}
     chutes = staticmethod(old_chutes)
 
     @staticmethod
@@ -95,8 +105,9 @@ class Table:
         # The minutes at which an answer may change.
         self.turning_points = {closes for _, closes in self.flights.values()}
         self.turning_points |= set(self.cutoffs.values())
-        self.labels = {chute: f"chute {chute} ({name})" for name, (chute, _) in self.flights.items()}
-        self.labels |= {HAND: "hand", HOLD: "hold"}
+        self.destinations = {HAND: Destination(HAND), HOLD: Destination(HOLD)}
+        for name, (chute, _) in self.flights.items():
+            self.destinations[chute] = Destination(chute, name)
 
     def is_open(self, name, service, minute):
         has_closed = minute >= self.flights[name][1]
@@ -115,18 +126,23 @@ class Table:
 
 
 class OldTable:
-    """The old side of a comparison. A chute whose flight isn't the new table's has 100 added."""
+    """The old side of a comparison between tables.
+
+    The checks find changes by comparing bytes. So a chute whose flight isn't the new table's stands
+    here as a byte above HOLD, which the new table can't have.
+    """
     effect = "get a different chute or flight"
 
     def __init__(self, old, new):
-        self.table, self.options, self.turning_points = old, ["--from", old.path], old.turning_points
-        self.numbers, self.labels, self.warnings = bytearray(256), {}, old.warnings
-        for chute, label in old.labels.items():
-            self.numbers[chute] = chute if new.labels.get(chute) == label else chute + 100
-            self.labels[self.numbers[chute]] = label
+        self.table, self.path, self.turning_points = old, old.path, old.turning_points
+        self.byte_of_chute, self.destinations, self.warnings = bytearray(256), {}, old.warnings
+        spare_bytes = itertools.count(HOLD + 1)
+        for chute, destination in old.destinations.items():
+            byte = chute if new.destinations.get(chute) == destination else next(spare_bytes)
+            self.byte_of_chute[chute], self.destinations[byte] = byte, destination
 
     def chutes(self, service, minute):
-        return self.table.chutes(service, minute).translate(self.numbers)
+        return self.table.chutes(service, minute).translate(self.byte_of_chute)
 
     def malformed(self, _code, _service, _minute):
         return HAND

@@ -1,4 +1,4 @@
-"""Draws the tables that the scripts try. Each is written to a file, and is the same on every run."""
+"""Draws the tables that the scripts try. Each is written to a file, and is the same every time."""
 import random
 import re
 import string
@@ -50,9 +50,10 @@ def random_table(seed, draw_patterns):
 
 
 def sample_tables():
+    last = len(CODES) - 1
     return [
         Table(PROJECT / "hub.table"),
-        *(random_table(seed, lambda rng: nested_ranges(rng, 0, len(CODES) - 1, 5)) for seed in (1, 2)),
+        *(random_table(seed, lambda rng: nested_ranges(rng, 0, last, 5)) for seed in (1, 2)),
         *(random_table(seed, lambda rng: nested_prefixes(rng, "")) for seed in (3, 4)),
     ]
 
@@ -80,10 +81,12 @@ def with_cutoffs(table, seed):
     rng = random.Random(seed)
     lines = table.path.read_text().splitlines()
     below = 1 + max(at for at, line in enumerate(lines) if line.startswith("flight"))
-    clocks = [NIGHT[minute] for minute in sorted(table.turning_points)] + ["12:00", "23:50", "00:15", "11:59"]
+    clocks = [NIGHT[minute] for minute in sorted(table.turning_points)]
+    clocks += ["12:00", "23:50", "00:15", "11:59"]
     for name in table.flights:
         for services in rng.choice(GROUPS):
-            lines.insert(rng.randint(below, len(lines)), f"cutoff {name} {services} {rng.choice(clocks)}")
+            at = rng.randint(below, len(lines))
+            lines.insert(at, f"cutoff {name} {services} {rng.choice(clocks)}")
 
     path = Path(f"cutoffs{seed}-{table.path.name}")
     path.write_text("\n".join(lines))
