@@ -1,5 +1,5 @@
 #!/bin/sh
-# Runs each command of the built program, $PROGRAM, as README.md does.
+# Runs each command of the built program, $PROGRAM.
 set -eu
 table=$(dirname "$0")/../hub.table
 
